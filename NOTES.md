@@ -1,0 +1,16 @@
+# Notes
+
+## Open questions about the spec
+- **What does a test cost?** The spec doesn't say. The caller gives each test a whole number, zero or more, and every entry counts once in the total.
+- **Must a reorganized tree be the cheapest possible?** Finding that one is NP-hard, and the spec only asks for a lower total. So the search is a heuristic, and can miss a cheaper tree.
+- **Which tests are needless after a removal?** One that has a single outcome left is dropped at once. One that other recorded tests could stand in for waits until the caller reorganizes.
+- **What if a key answers a test differently the next time?** The map takes it that this never happens. The first outcome stands, and a key that has changed looks like a new one.
+
+## Rules that must always hold
+1. Any two stored entries are separated by a recorded test, which the map can name.
+2. An item that answers as a stored entry did is always led to that entry.
+3. A supplied test that gives both the same outcome is refused.
+4. An insertion that's refused, or whose test fails to run, changes nothing.
+5. The map never asks a question that all the entries below it answer alike.
+6. A reorganized tree is adopted only if it lowers the total cost of identifying all entries.
+7. No entry or recorded outcome is lost or changed, unless I remove that entry.
