@@ -1,0 +1,131 @@
+// In these tests a key is a word, and a test asks for the letter at some position.
+type Words = QuestionMap<Text, Int, Int, Char>
+
+fn letter(word: Text, position: Int) -> Char { word.char_list().get(position) else ' ' }
+
+fn first_difference(a: Text, b: Text) -> Verdict<Int> {
+  for position in 0..max(a.size, b.size) {
+    if letter(a, position) != letter(b, position) { return :separated_by(position) }
+  }
+
+  :same
+}
+
+fn put(edit map: Words, word: Str, value: Int = 0) -> Insertion {
+  map.find_or_insert(word, value, letter, first_difference)
+}
+
+fn map_of(words: [Str]) -> (Words, List<Id>) {
+  var map = Words.new()
+  ids = words.map(word => put(edit map, word).id())
+  (map, ids)
+}
+
+// Returns an item's candidate, and the tests that were run to find it.
+fn lookup(map: Words, word: Str) -> (Id?, List<Int>) {
+  var asked = List<Int>()
+  id = map.candidate(word, (key, at) => {
+    asked.push(at)
+    letter(key, at)
+  })
+
+  (id, asked)
+}
+
+data Unplugged {}
+
+test "an empty map has no candidate, and a lone entry needs no test" {
+  var map = Words.new()
+  expect lookup(map, "cat") == (none, []) and map.size() == 0
+  cat = put(edit map, "cat", 7).id()
+  expect lookup(map, "dog") == (cat, [])
+  expect map.key(cat) == "cat" and map.get(cat) == 7 and map.ids() == [cat]
+}
+
+test "a separating test becomes a branch" {
+  (map, ids) = map_of(["cat", "cot", "cog"])
+  expect lookup(map, "cat") == (ids[0], [1])
+  expect lookup(map, "cot") == (ids[1], [1, 2])
+  expect lookup(map, "cog") == (ids[2], [1, 2])
+  expect map.outcome(ids[1], 2) == 't' and map.outcome(ids[0], 2) is none
+}
+
+test "a candidate is only found once the caller confirms it" {
+  (map, ids) = map_of(["cat", "cot"])
+  expect lookup(map, "bat").0 == ids[0]
+  expect map.find("bat", letter, (a, b) => a == b) is none
+  expect map.find("cat", letter, (a, b) => a == b) == ids[0]
+}
+
+test "a confirmed match keeps its value, which can be edited in place" {
+  var map = Words.new()
+  cat = put(edit map, "cat", 1).id()
+  expect put(edit map, "cat", 2) == :matched(cat)
+  expect map.size() == 1 and map.get(cat) == 1
+  if edit map.get(cat) is some(value) { value += 10 }
+  expect map.get(cat) == 11
+}
+
+test "an outcome that no entry gave is new, without asking the caller" {
+  var map = map_of(["cat", "cot"]).0
+  expect lookup(map, "cut") == (none, [1])
+  cut = map.find_or_insert("cut", 0, letter, (_, _) => panic("not needed"))
+  expect cut is :added(id) and lookup(map, "cut") == (id, [1])
+}
+
+test "a test that gives both the same outcome is refused" {
+  (before, ids) = map_of(["cat", "cot"])
+  var map = copy before
+  test = each(1, 2)  // The first is already in the tree.
+  expect map.find_or_insert("bat", 0, letter, (_, _) => :separated_by(test)) fails NotSeparating {
+    entry,
+    outcome,
+    ..,
+  }
+    and entry == ids[0]
+    and outcome == letter("cat", test)
+  expect map == before
+}
+
+// Answers 'a' the first time, and then 'z'.
+fn fickle(edit runs: Int) -> Char {
+  runs += 1
+  if runs == 1 { 'a' } else { 'z' }
+}
+
+test "a test that's already in the tree isn't run again, even if it would now separate" {
+  var map = map_of(["cat", "cot"]).0, runs = 0
+  expect map.find_or_insert(
+    "bat",
+    0,
+    (_, _) => fickle(edit runs),
+    (_, _) => :separated_by(1),
+  ) fails NotSeparating { .. }
+  expect runs == 1
+}
+
+fn letter_unless_unplugged(word: Text, position: Int, edit runs_left: Int) -> Char {
+  if runs_left == 0 { fail Unplugged {} }
+  runs_left -= 1
+  letter(word, position)
+}
+
+test "a failure of any of an insertion's three runs changes nothing" {
+  before = map_of(["cat", "cot"]).0
+  var map = copy before, runs_left = each(0..3)
+  expect map.find_or_insert(
+    "bat",
+    0,
+    (key, at) => letter_unless_unplugged(key, at, edit runs_left),
+    first_difference,
+  ) fails Unplugged {}
+
+  expect map == before
+}
+
+test "a failure of the judge changes nothing" {
+  before = map_of(["cat", "cot"]).0
+  var map = copy before
+  expect map.find_or_insert("bat", 0, letter, (_, _) => fail Unplugged {}) fails Unplugged {}
+  expect map == before
+}
