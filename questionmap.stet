@@ -69,6 +69,17 @@ pub fn QuestionMap.outcome(self, id: Id, test: Test) -> read Outcome? {
   @tree.outcome(id, test)
 }
 
+// Lists the tests that identify an entry, in the order they're asked.
+pub fn QuestionMap.path(self, id: Id) -> List<Test>? {
+  if @has(id) { @tree.path(id) } else { none }
+}
+
+// Names a test that the two entries are recorded as answering differently. Returns none only if
+// they're the same entry, or one of them isn't in the map.
+pub fn QuestionMap.separator(self, a: Id, b: Id) -> Test? {
+  if a != b and @has(a) and @has(b) { @tree.fork(a, b) } else { none }
+}
+
 // Returns the one entry that an item might equal, or none if it differs from them all. The item may
 // still differ from that entry in a test that the tree doesn't ask.
 pub fn QuestionMap.candidate<K, V, Test, Outcome, E>(

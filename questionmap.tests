@@ -129,3 +129,17 @@ test "a failure of the judge changes nothing" {
   expect map.find_or_insert("bat", 0, letter, (_, _) => fail Unplugged {}) fails Unplugged {}
   expect map == before
 }
+
+test "an entry's path is the tests that a lookup runs" {
+  (map, ids) = map_of(["cat", "cot", "cog"])
+  expect map.path(ids[0]) == [1] and map.path(ids[2]) == [1, 2]
+}
+
+test "the map names a test that separates any two entries" {
+  (map, ids) = map_of(["cat", "cot", "cog", "cut"])
+  expect map.separator(ids[1], ids[2]) == 2 and map.separator(ids[2], ids[1]) == 2
+
+  // These two were never compared with each other.
+  expect map.separator(ids[2], ids[3]) == 1
+  expect map.separator(ids[0], ids[0]) is none
+}

@@ -63,6 +63,35 @@ pub fn Tree.walk<Test: Key + Copy + Owned, Outcome: Key + Copy + Owned, E>(
   }
 }
 
+// Lists the tests that lead to an entry, from the root down.
+pub fn Tree.path(self, id: Id) -> List<Test> {
+  require @leaves.has(id)
+
+  outcomes = @leaves[id].outcomes
+  var tests = List<Test>(), place: Place<Outcome> = :root
+  while @node_at(place) is some(:question(number)) {
+    test = @questions[number].test
+    tests.push(test)
+    place = :branch(number, outcomes[test])
+  }
+
+  tests
+}
+
+// Returns the test at which the paths of two entries part.
+pub fn Tree.fork(self, a: Id, b: Id) -> Test {
+  require @leaves.has(a) and @leaves.has(b) and a != b
+
+  var place: Place<Outcome> = :root
+  loop {
+    some(:question(number)) = @node_at(place) else panic("two entries never share a leaf")
+    test = @questions[number].test
+    outcome = @leaves[a].outcomes[test]
+    if outcome != @leaves[b].outcomes[test] { return test }
+    place = :branch(number, outcome)
+  }
+}
+
 // Adds an entry where its outcomes lead, so they have to answer each question on the way. If they
 // lead to another entry, the separator has to tell the two apart, and becomes a question.
 pub fn Tree.add(edit self, id: Id, take outcomes: Map<Test, Outcome>, separator: Test?) {
