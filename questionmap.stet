@@ -129,3 +129,11 @@ pub fn QuestionMap.find_or_insert<K, V, Test, Outcome, E>(
   @entries[id] = Entry { key: item, value }
   :added(id)
 }
+
+// Removes an entry, and returns its key and value. A test that's left with nothing to separate is
+// dropped from the tree, though the other entries keep their outcomes for it.
+pub fn QuestionMap.remove(edit self, id: Id) -> (K, V)? {
+  Entry { key, value } = try @entries.swap_remove(id)
+  @tree.remove(id)
+  (key, value)
+}

@@ -143,3 +143,46 @@ test "the map names a test that separates any two entries" {
   expect map.separator(ids[2], ids[3]) == 1
   expect map.separator(ids[0], ids[0]) is none
 }
+
+test "a removal drops the test that it makes needless, even above other tests" {
+  (before, ids) = map_of(["cat", "cot", "cog"])
+  var map = copy before
+  expect map.remove(ids[0]) == ("cat", 0)
+  expect lookup(map, "cog") == (ids[2], [2])
+  expect map.remove(ids[2]) == ("cog", 0)
+  expect lookup(map, "cot") == (ids[1], [])
+  expect map.remove(ids[1]) == ("cot", 0)
+  expect lookup(map, "cot") == (none, []) and map.size() == 0
+}
+
+test "a test stays while it still separates entries" {
+  (before, ids) = map_of(["cat", "cot", "cut"])
+  var map = copy before
+  _ = map.remove(ids[1])
+  expect lookup(map, "cut") == (ids[2], [1]) and lookup(map, "cot") == (none, [1])
+}
+
+test "a removed entry's id finds nothing, even if its key comes back" {
+  (before, ids) = map_of(["cat", "cot"])
+  var map = copy before
+  gone = ids[1]
+  _ = map.remove(gone)
+  expect put(edit map, "cot").id() != gone
+  expect not map.has(gone) and map.get(gone) is none and map.key(gone) is none
+  expect map.path(gone) is none and map.separator(ids[0], gone) is none
+  expect map.outcome(gone, 1) is none and map.remove(gone) is none
+}
+
+test "an entry doesn't take a dropped test again when it comes back" {
+  (before, ids) = map_of(["cat", "cot"])
+  var map = copy before, runs_left = 1
+  _ = map.remove(ids[1])
+  inserted = map.find_or_insert(
+    "cut",
+    0,
+    (key, at) => letter_unless_unplugged(key, at, edit runs_left),
+    first_difference,
+  )
+
+  expect map.separator(ids[0], inserted.id()) == 1
+}

@@ -25,9 +25,13 @@ type Place<Outcome: Key + Copy + Owned> = root | branch(Int, Outcome)
 type Question<Test: Key + Copy + Owned, Outcome: Key + Copy + Owned> {
   test: Test,
   branches: Map<Outcome, Node>,
+  place: Place<Outcome>,
 }
 
-type Leaf<Test: Key + Copy + Owned, Outcome: Key + Copy + Owned> { outcomes: Map<Test, Outcome> }
+type Leaf<Test: Key + Copy + Owned, Outcome: Key + Copy + Owned> {
+  outcomes: Map<Test, Outcome>,
+  place: Place<Outcome>,
+}
 
 pub type Tree<Test: Key + Copy + Owned, Outcome: Key + Copy + Owned> {
   root: Node?,
@@ -103,14 +107,33 @@ pub fn Tree.add(edit self, id: Id, take outcomes: Map<Test, Outcome>, separator:
     if outcomes[test] == @leaves[rival].outcomes[test] { panic("the separator doesn't separate") }
     number = @next_question
     @next_question += 1
-    @questions[number] = Question { test, branches: Map() }
+    @questions[number] = Question { test, branches: Map(), place }
     @hang(place, :question(number))
     @hang(:branch(number, @leaves[rival].outcomes[test]), :leaf(rival))
     place = :branch(number, outcomes[test])
   }
 
-  @leaves[id] = Leaf { outcomes }
+  @leaves[id] = Leaf { outcomes, place }
   @hang(place, :leaf(id))
+}
+
+// Removes an entry. If its question has only one branch left, that branch takes the question's
+// place. No other question loses a branch, so no other becomes needless in that way.
+pub fn Tree.remove(edit self, id: Id) {
+  leaf = @leaves.swap_remove(id) else return
+  :branch(number, outcome) = leaf.place else {
+    @root = none
+    return
+  }
+
+  edit question = @questions[number]
+  question.branches.swap_remove(outcome)
+  if question.branches.size == 1 {
+    place = question.place
+    survivor = question.branches.value_at(0)
+    @questions.swap_remove(number)
+    @hang(place, survivor)
+  }
 }
 
 // Keeps an entry's outcome for a test that it hadn't taken.
@@ -141,5 +164,10 @@ fn Tree.hang(edit self, place: Place<Outcome>, node: Node) {
   match place {
     :root => @root = node
     :branch(number, outcome) => @questions[number].branches[outcome] = node
+  }
+
+  match node {
+    :leaf(id) => @leaves[id].place = place
+    :question(number) => @questions[number].place = place
   }
 }
