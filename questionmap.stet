@@ -39,6 +39,9 @@ NotSeparating<Test, Outcome> is Shown {
   }
 }
 
+// What it takes to run a test once, in any unit.
+pub type Cost = tree.Cost
+
 type Entry<K: Owned, V: Owned> { key: K, value: V }
 
 pub type QuestionMap<K: Owned, V: Owned, Test: Key + Copy + Owned, Outcome: Key + Copy + Owned> {
@@ -136,4 +139,31 @@ pub fn QuestionMap.remove(edit self, id: Id) -> (K, V)? {
   Entry { key, value } = try @entries.swap_remove(id)
   @tree.remove(id)
   (key, value)
+}
+
+// Returns an entry's outcome for a test, and runs the test only if that isn't recorded yet. Returns
+// none if the entry isn't in the map.
+pub fn QuestionMap.record<K, V, Test, Outcome, E>(
+  edit self,
+  id: Id,
+  test: Test,
+  run: fn(K, Test) -> Outcome fails E,
+) -> ignorable Outcome? fails E {
+  if @outcome(id, test) is none { @tree.record(id, test, run(try @key(id), test)) }
+  @outcome(id, test)
+}
+
+// Records a test for every entry that hasn't taken it, oldest first. If a run fails, the outcomes
+// before it are kept, so calling this again carries on from there.
+pub fn QuestionMap.survey<K, V, Test, Outcome, E>(
+  edit self,
+  test: Test,
+  run: fn(K, Test) -> Outcome fails E,
+) fails E {
+  for id in @ids() { @record(id, test, run) }
+}
+
+// Returns what it costs to identify every entry once. That can be too large for an Int.
+pub fn QuestionMap.total_cost(self, cost_of: pure fn(Test) -> Cost) -> i128 {
+  @tree.total_cost(cost_of)
 }

@@ -186,3 +186,33 @@ test "an entry doesn't take a dropped test again when it comes back" {
 
   expect map.separator(ids[0], inserted.id()) == 1
 }
+
+test "recording a test runs it once, and doesn't change the tree" {
+  (before, ids) = map_of(["cat", "dog"])
+  var map = copy before, runs = 0
+  expect map.record(ids[0], 1, (_, _) => fickle(edit runs)) == 'a'
+  expect map.record(ids[0], 1, (_, _) => fickle(edit runs)) == 'a' and runs == 1
+  expect map.outcome(ids[0], 1) == 'a' and map.path(ids[0]) == [0]
+  _ = map.remove(ids[1])
+  expect map.record(ids[1], 1, (_, _) => fickle(edit runs)) is none and runs == 1
+}
+
+test "a survey that fails keeps what it learned, and the next one does the rest" {
+  (before, ids) = map_of(["cat", "dog", "eel"])
+  var map = copy before, runs_left = 2
+  expect map.survey(
+    2,
+    (key, at) => letter_unless_unplugged(key, at, edit runs_left),
+  ) fails Unplugged {}
+  expect map.outcome(ids[1], 2) == 'g' and map.outcome(ids[2], 2) is none
+  runs_left = 1
+  map.survey(2, (key, at) => letter_unless_unplugged(key, at, edit runs_left))
+  expect map.outcome(ids[2], 2) == 'l'
+}
+
+test "the total cost counts each test once for every entry below it" {
+  map = map_of(["cat", "cot", "cog"]).0
+  expect map.total_cost(at => if at == 1 { 10 } else { 1 }) == 32
+  expect map.total_cost(_ => Int.max_value()) == i128(Int.max_value()) * 5
+  expect Words.new().total_cost(_ => 1) == 0
+}

@@ -17,6 +17,8 @@ Id is Shown {
 pub fn Id.first() -> Id { Id { number: 0 } }
 pub fn Id.next(self) -> Id { Id { number: @number + 1 } }
 
+pub type Cost = Int where it >= 0
+
 type Node = leaf(Id) | question(Int)
 
 // Where a node hangs: at the top, or under one outcome of a question.
@@ -80,6 +82,15 @@ pub fn Tree.path(self, id: Id) -> List<Test> {
   }
 
   tests
+}
+
+pub fn Tree.total_cost(self, cost_of: pure fn(Test) -> Cost) -> i128 {
+  var total: i128 = 0
+  for id, _ in @leaves {
+    for test in @path(id) { total += cost_of(test) }
+  }
+
+  total
 }
 
 // Returns the test at which the paths of two entries part.
