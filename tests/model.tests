@@ -1,0 +1,155 @@
+// Runs generated steps through the package's public calls, beside a plain list of entries, and
+// checks the rules in NOTES.md after each one.
+import questionmap { Cost, Id, NotSeparating, QuestionMap }
+
+// A device is its answers to four tests. Each has three outcomes, so devices often overlap.
+type Probe = Int where 0 <= it < 4
+type Answer = Int where 0 <= it < 3
+type Device = [Answer; 4]
+type Devices = QuestionMap<Device, u8, Probe, Answer>
+
+type Step =
+  // If the device differs from its candidate, the caller supplies the first probe from this one on
+  // that separates them.
+  | insert(Device, u8, Probe)
+  // The caller supplies this probe without looking.
+  | guess(Device, Probe)
+  | remove(u8)
+  | record(u8, Probe)
+  | survey(Probe)
+
+data Stored { id: Id, device: Device, value: u8 }
+
+// `seen` has each probe that has been run on a device since it was stored.
+type World {
+  map: Devices = Devices.new(),
+  stored: List<Stored> = [],
+  seen: Set<(Device, Probe)> = Set(),
+  used_ids: Set<Id> = Set(),
+}
+
+const probes: List<Probe> = [0, 1, 2, 3]
+
+fn answer(device: Device, probe: Probe) -> Answer { device[probe] }
+
+fn logged(edit runs: List<(Device, Probe)>, device: Device, probe: Probe) -> Answer {
+  runs.push((device, probe))
+  device[probe]
+}
+
+fn separating_probe(a: Device, b: Device, first: Probe) -> Probe {
+  (probes[first..] + probes).first_where(probe => a[probe] != b[probe]) else panic("they're equal")
+}
+
+fn World.pick(self, number: u8) -> Stored? {
+  if @stored.is_empty() { none } else { @stored[Int(number) % @stored.size] }
+}
+
+// No test is ever run twice on a stored device.
+fn World.note_runs(edit self, runs: [(Device, Probe)]) {
+  for run in runs { expect @seen.add(run) }
+}
+
+fn World.insert(edit self, device: Device, value: u8, supply: fn(Device) -> Probe) {
+  before = copy @map
+  twin = @stored.first_where(each => each.device == device)
+  rival = before.candidate(device, answer).map(id => before.key(id) else panic("it's stored"))
+  is_refused = twin is none and rival is some(key) and key[supply(key)] == device[supply(key)]
+
+  var runs = List<(Device, Probe)>()
+  insertion = @map.find_or_insert(
+    device,
+    value,
+    (key, probe) => logged(edit runs, key, probe),
+    (item, key) => if item == key { :same } else { :separated_by(supply(key)) },
+  ) catch NotSeparating { .. } {
+    expect is_refused and @map == before
+    return
+  }
+
+  expect not is_refused
+  match insertion {
+    :matched(id) => expect twin?.id == id and @map == before
+    :added(id) => {
+      expect twin is none and @used_ids.add(id)
+      if rival is some(key) { expect @map.path(id)?.last() == supply(key) }
+      @stored.push(Stored { id, device, value })
+      @note_runs(runs)
+    }
+  }
+}
+
+fn World.apply(edit self, step: Step) {
+  var runs = List<(Device, Probe)>()
+  match step {
+    :insert(device, value, first) =>
+      @insert(device, value, key => separating_probe(device, key, first))
+    :guess(device, probe) => @insert(device, 0, _ => probe)
+    :remove(number) => if @pick(number) is some(gone) {
+      expect @map.remove(gone.id) == (gone.device, gone.value)
+      @stored.retain(each => each.id != gone.id)
+      @seen.retain(((device, _)) => device != gone.device)
+    }
+    :record(number, probe) => if @pick(number) is some(each) {
+      outcome = @map.record(each.id, probe, (key, test) => logged(edit runs, key, test))
+      expect outcome == each.device[probe]
+    }
+    :survey(probe) => {
+      @map.survey(probe, (key, test) => logged(edit runs, key, test))
+      expect @stored.all(each => @map.outcome(each.id, probe) is not none)
+    }
+  }
+
+  @note_runs(runs)
+}
+
+// Looks a stored device up, and returns the probes that it was asked.
+fn World.asked(self, each: Stored) -> List<Probe> {
+  var runs = List<(Device, Probe)>()
+  expect @map.candidate(each.device, (key, probe) => logged(edit runs, key, probe)) == each.id
+  runs.map(run => run.1)
+}
+
+// Adds up the tests that really run when every device is looked up.
+fn World.spent(self, costs: [u8; 4]) -> Int {
+  @stored.sum(each => @asked(each).sum(probe => Int(costs[probe])))
+}
+
+fn World.check(self) {
+  expect @map.ids() == @stored.map(each => each.id) and @map.size() == @stored.size
+  costs: [u8; 4] = [1, 3, 9, 27]
+  expect @map.total_cost(probe => Cost(costs[probe])) == @spent(costs)
+  for each in @stored {
+    expect @map.key(each.id) == each.device and @map.get(each.id) == each.value
+    for probe in probes {
+      was_run = @seen.has((each.device, probe))
+      expect @map.outcome(each.id, probe) == if was_run { each.device[probe] } else { none }
+    }
+
+    // Each question on the path rules out some entry that the earlier ones didn't.
+    path = @asked(each)
+    expect @map.path(each.id) == path
+    var rivals = copy @stored
+    for probe in path {
+      count = rivals.size
+      rivals.retain(other => other.device[probe] == each.device[probe])
+      expect rivals.size < count
+    }
+
+    for other in @stored {
+      if other.id == each.id { continue }
+      probe = @map.separator(each.id, other.id) else panic("two entries have no separator")
+      expect each.device[probe] != other.device[probe]
+      expect @seen.has((each.device, probe)) and @seen.has((other.device, probe))
+    }
+  }
+}
+
+test "the map agrees with a plain list" (first: List<(Device, Probe)>, steps: List<Step>) {
+  var world = World {}
+  for (device, probe) in first { world.apply(:insert(device, 0, probe)) }
+  for step in steps {
+    world.apply(step)
+    world.check()
+  }
+}
