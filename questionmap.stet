@@ -10,6 +10,7 @@
 
 pub module
 
+import ./planner
 import ./tree { Tree }
 
 // Refers to an entry, and finds nothing once that entry is removed.
@@ -58,7 +59,7 @@ pub fn QuestionMap.size(self) -> Size { @entries.size }
 pub fn QuestionMap.has(self, id: Id) -> Bool { @entries.has(id) }
 
 // Lists the entries, oldest first.
-pub fn QuestionMap.ids(self) -> List<Id> { @entries.keys().sorted() }
+pub fn QuestionMap.ids(self) -> List<Id> { @tree.ids() }
 
 pub fn QuestionMap.key(self, id: Id) -> read K? { (try @entries.get(id)).key }
 
@@ -166,4 +167,13 @@ pub fn QuestionMap.survey<K, V, Test, Outcome, E>(
 // Returns what it costs to identify every entry once. That can be too large for an Int.
 pub fn QuestionMap.total_cost(self, cost_of: pure fn(Test) -> Cost) -> i128 {
   @tree.total_cost(cost_of)
+}
+
+// Looks for a tree with a lower total cost, and returns whether it found and adopted one. It runs
+// no tests, so it can only ask a test where every entry below has a recorded outcome for it.
+pub fn QuestionMap.reorganize(edit self, cost_of: pure fn(Test) -> Cost) -> Bool {
+  proposed = @tree.regrown(planner.propose(@tree, cost_of))
+  if proposed.total_cost(cost_of) >= @tree.total_cost(cost_of) { return false }
+  @tree = proposed
+  true
 }

@@ -216,3 +216,45 @@ test "the total cost counts each test once for every entry below it" {
   expect map.total_cost(_ => Int.max_value()) == i128(Int.max_value()) * 5
   expect Words.new().total_cost(_ => 1) == 0
 }
+
+fn first_letter_is_dear(position: Int) -> Cost {
+  if position == 0 { 100 } else { 1 }
+}
+
+test "a cheaper test replaces a dear one, once every entry has taken it" {
+  (before, ids) = map_of(["cat", "dog", "eel"])
+  var map = copy before
+  map.record(ids[0], 2, letter)
+  map.record(ids[1], 2, letter)
+  expect not map.reorganize(first_letter_is_dear)
+  map.record(ids[2], 2, letter)
+  expect map.reorganize(first_letter_is_dear)
+  expect lookup(map, "dog") == (ids[1], [2]) and map.total_cost(first_letter_is_dear) == 3
+
+  // The old outcomes are kept, so the map can go back when the costs change.
+  expect map.reorganize(at => at) and lookup(map, "dog") == (ids[1], [0])
+}
+
+test "a tree that only costs the same isn't adopted" {
+  var map = map_of(["cat", "dog"]).0
+  map.survey(2, letter)
+  before = copy map
+  cost = each(0, 5, Int.max_value())
+  expect not map.reorganize(_ => cost) and map == before
+}
+
+test "several cheap tests can replace one dear one" {
+  (before, ids) = map_of(["axx", "bxy", "cyx", "dyy"])
+  var map = copy before
+  for position in [1, 2] { map.survey(position, letter) }
+  expect map.reorganize(first_letter_is_dear) and map.total_cost(first_letter_is_dear) == 8
+  expect map.separator(ids[0], ids[1]) == 2
+}
+
+test "a map of no entries, or of one, has nothing to reorganize" {
+  var map = Words.new()
+  expect not map.reorganize(_ => 1)
+  _ = put(edit map, "cat")
+  map.survey(0, letter)
+  expect not map.reorganize(_ => 1)
+}

@@ -42,8 +42,20 @@ pub type Tree<Test: Key + Copy + Owned, Outcome: Key + Copy + Owned> {
   next_question: Int,
 }
 
+// One step in growing a tree again in another shape. See `add`.
+pub data Addition<Test> { id: Id, separator: Test? }
+
 pub fn Tree.new() -> Tree<Test, Outcome> {
   Tree { root: none, questions: Map(), leaves: Map(), next_question: 0 }
+}
+
+// Lists the entries, oldest first.
+pub fn Tree.ids(self) -> List<Id> { @leaves.keys().sorted() }
+
+pub fn Tree.outcomes(self, id: Id) -> read Map<Test, Outcome> {
+  require @leaves.has(id)
+
+  @leaves[id].outcomes
 }
 
 pub fn Tree.outcome(self, id: Id, test: Test) -> read Outcome? {
@@ -152,6 +164,14 @@ pub fn Tree.record(edit self, id: Id, take test: Test, take outcome: Outcome) {
   require @leaves.has(id) and @outcome(id, test) is none
 
   @leaves[id].outcomes[test] = outcome
+}
+
+// Grows a second tree from the same entries and outcomes, by the given additions.
+pub fn Tree.regrown(self, plan: [Addition<Test>]) -> Tree<Test, Outcome> {
+  var grown = Tree<Test, Outcome>.new()
+  for step in plan { grown.add(step.id, @outcomes(step.id), step.separator) }
+  if not @leaves.all((id, _) => grown.leaves.has(id)) { panic("the plan leaves out an entry") }
+  grown
 }
 
 // Returns the place that these outcomes lead to, which is empty or holds a leaf.

@@ -17,6 +17,7 @@ type Step =
   | remove(u8)
   | record(u8, Probe)
   | survey(Probe)
+  | reorganize([u8; 4])
 
 data Stored { id: Id, device: Device, value: u8 }
 
@@ -97,6 +98,15 @@ fn World.apply(edit self, step: Step) {
     :survey(probe) => {
       @map.survey(probe, (key, test) => logged(edit runs, key, test))
       expect @stored.all(each => @map.outcome(each.id, probe) is not none)
+    }
+    :reorganize(costs) => {
+      before = copy @map
+      spent = @spent(costs)
+      if @map.reorganize(probe => Cost(costs[probe])) {
+        expect @spent(costs) < spent
+      } else {
+        expect @map == before
+      }
     }
   }
 

@@ -1,0 +1,37 @@
+// Proposes a cheaper shape for a tree. It numbers the caller's tests and outcomes, so that the
+// search doesn't have to hash or copy them.
+import ./layout { Table }
+import ./tree { Addition, Cost, Tree }
+
+// Returns the additions that would grow the proposed tree from nothing.
+pub fn propose<Test: Key + Copy + Owned, Outcome: Key + Copy + Owned>(
+  current: Tree<Test, Outcome>,
+  cost_of: pure fn(Test) -> Cost,
+) -> List<Addition<Test>> {
+  ids = current.ids()
+  var tests = Set<Test>(), outcomes = Set<Outcome>(), rows = List<Map<Int, Int>>()
+  for id in ids {
+    var row = Map<Int, Int>()
+    for test, outcome in current.outcomes(id) {
+      row[number_of(edit tests, test)] = number_of(edit outcomes, outcome)
+    }
+
+    rows.push(row)
+  }
+
+  table = Table { rows, costs: tests.map(test => cost_of(test)) }
+  var members = table.greedy()
+
+  // A tree only grows at its leaves, so each question has to be added before those below it.
+  members.sort_by_int(member => member.fork?.depth else -1)
+  members.map(member => Addition {
+    id: ids[member.row],
+    separator: member.fork.map(fork => tests.key_at(fork.test)),
+  })
+}
+
+fn number_of<T: Key + Copy + Owned>(edit seen: Set<T>, item: T) -> Int {
+  if seen.position(item) is some(number) { return number }
+  seen.add(item)
+  seen.size - 1
+}
