@@ -1,8 +1,13 @@
 // Searches for a cheap tree over a table of recorded outcomes. Entries, tests and outcomes are all
-// numbers here. Nothing in this module can harm a map, which checks whatever it's offered.
+// numbers here.
+//
+// Finding the cheapest tree is NP-hard. This search starts from two trees, the current one and a
+// greedy one, and improves each for as long as it can. Both moves are needed. Improving only looks
+// one question ahead, so it misses two cheap tests that could replace a dear one. Greed asks a
+// cheap test first, even if the dear one that has to follow makes it needless.
 import ./tree { Cost }
 
-// A row maps each test that an entry has taken to its outcome. Some tree has to identify every row.
+// A row maps each test that an entry has taken to its outcome.
 pub data Table { rows: List<Map<Int, Int>>, costs: List<Cost> }
 
 // A question, with the number of questions above it.
@@ -14,75 +19,88 @@ pub data Member { row: Int, fork: Fork? }
 // A tree, written as its leaves from left to right.
 pub type Layout = List<Member>
 
+// A fork, and a position in a layout.
+type Mark { fork: Fork, at: Int }
+
 // The rows that reach one place in a tree that's being laid out.
 type Group {
-  rows: List<Int>,
+  // What's left of the earlier tree, for just these rows.
+  members: Layout,
   depth: Int = 0,
-  // The fork that the group's first row will get.
+  // The fork that the group's first row will get in the new tree.
   fork: Fork? = none,
   // Tests that all of these rows are known to answer alike. Without this, a deep tree would check
   // every test on the path again at each level.
   settled: Set<Int> = Set(),
 }
 
-// Builds a tree from the top, always asking the test that tells the most for its cost.
-pub fn Table.greedy(self) -> Layout {
-  @lay_out(group => {
-    best = @usable_tests(edit group).min_by(test => {
-      F64(@costs[test]) / information(@split(group.rows, test), group.rows.size)
-    })
+// Returns the cheapest tree that it finds. `paths` has the tests that now lead to each row.
+pub fn Table.search(self, paths: [List<Int>]) -> Layout {
+  unsorted = List.filled_by(@rows.size, row => Member { row, fork: none })
+  current = @improve(@lay_out(unsorted, group => paths[group.members[0].row][group.depth]))
+  fresh = @improve(@lay_out(unsorted, group => @most_telling_test(edit group)))
+  if @cost(fresh) < @cost(current) { fresh } else { current }
+}
 
-    best else panic("the test at which these rows part in the map's tree is always usable")
-  })
+// Picks the test that gives the most information for its cost.
+fn Table.most_telling_test(self, edit group: Group) -> Int {
+  @best_test(edit group, (test, parts) => F64(@costs[test]) / information(parts))
 }
 
 // The entropy of a split, which is above zero if it has two parts or more.
-fn information(parts: [List<Int>], total: Int) -> F64 {
+fn information(parts: [Layout]) -> F64 {
+  total = F64(parts.sum(part => part.size))
   var sum = 0.0
   for part in parts {
-    share = F64(part.size) / F64(total)
+    share = F64(part.size) / total
     sum -= share * share.ln()
   }
 
   sum
 }
 
-// Splits each group of two rows or more by the test that `choose` picks.
-fn Table.lay_out(self, choose: fn(edit Group) -> Int) -> Layout {
-  var layout = Layout(), pending = List<Group>()
-  if @rows.size > 0 {
-    pending.push(Group { rows: List.filled_by(@rows.size, row => row) })
+// Lays a tree out again and again, until that stops lowering its cost.
+fn Table.improve(self, take start: Layout) -> Layout {
+  var best = start
+  loop {
+    next = @lay_out(best, group => @best_test_to_ask_first(edit group))
+    if @cost(next) >= @cost(best) { return best }
+    best = next
   }
+}
 
-  while pending.pop() is some(next) {
-    var group = next
-    if group.rows is [row] {
-      layout.push(Member { row, fork: group.fork })
-      continue
-    }
+// Picks the test that costs least if the earlier tree is used after it. That tree's own first test
+// is one of the choices, so this never makes it worse.
+fn Table.best_test_to_ask_first(self, edit group: Group) -> Int {
+  size = group.members.size
+  @best_test(edit group, (test, parts) => {
+    var total = i128(@costs[test]) * size
+    for part in parts { total += @cost(part) }
+    total
+  })
+}
 
-    test = choose(edit group)
-    for index, rows in reverse @split(group.rows, test) {
-      pending.push(Group {
-        rows,
-        depth: group.depth + 1,
-        fork: if index == 0 { group.fork } else { Fork { depth: group.depth, test } },
-        settled: if rows.size > 1 { group.settled } else { Set() },
-      })
-    }
-  }
-
-  layout
+// Returns the usable test with the lowest score.
+fn Table.best_test<Score: Ordered + Plain>(
+  self,
+  edit group: Group,
+  score: fn(Int, [Layout]) -> Score,
+) -> Int {
+  usable = @usable_tests(edit group)
+  if usable is [only] { return only }
+  usable.min_by(test => score(test, @split(group.members, test)))
+    else panic("the test at which these rows part in the map's own tree is always usable")
 }
 
 // Lists the tests that every row of the group has taken, and that they don't all answer alike. If a
 // row hadn't taken one, nobody could say which branch it belongs in.
 fn Table.usable_tests(self, edit group: Group) -> List<Int> {
-  sparsest = group.rows.min_by(row => @rows[row].size) else panic("a group is never empty")
+  sparsest = group.members.min_by(member => @rows[member.row].size) else panic("no group is empty")
   var usable = List<Int>()
-  for test, outcome in @rows[sparsest] {
-    if group.settled.has(test) or not group.rows.all(row => @rows[row].has(test)) { continue }
-    if group.rows.all(row => @rows[row][test] == outcome) {
+  for test, outcome in @rows[sparsest.row] {
+    if group.settled.has(test) { continue }
+    if not group.members.all(member => @rows[member.row].has(test)) { continue }
+    if group.members.all(member => @rows[member.row][test] == outcome) {
       group.settled.add(test)
     } else {
       usable.push(test)
@@ -92,8 +110,70 @@ fn Table.usable_tests(self, edit group: Group) -> List<Int> {
   usable
 }
 
-fn Table.split(self, rows: [Int], test: Int) -> List<List<Int>> {
-  var parts = Map<Int, List<Int>>()
-  for row in rows { parts.get_or_insert(@rows[row][test], []).push(row) }
-  parts.values()
+// Builds a new tree from the top, splitting each group of two rows or more by the chosen test.
+fn Table.lay_out(self, earlier: Layout, choose: fn(edit Group) -> Int) -> Layout {
+  var layout = Layout(), pending = List<Group>()
+  if not earlier.is_empty() { pending.push(Group { members: earlier }) }
+  while pending.pop() is some(next) {
+    var group = next
+    if group.members is [only] {
+      layout.push(Member { row: only.row, fork: group.fork })
+      continue
+    }
+
+    test = choose(edit group)
+    for index, members in reverse @split(group.members, test) {
+      pending.push(Group {
+        members,
+        depth: group.depth + 1,
+        fork: if index == 0 { group.fork } else { Fork { depth: group.depth, test } },
+        settled: if members.size > 1 { group.settled } else { Set() },
+      })
+    }
+  }
+
+  layout
+}
+
+// Returns a tree for each outcome of a test, with just the rows that gave it. Two rows that become
+// neighbors part at the highest of the forks that lay between them.
+fn Table.split(self, layout: Layout, test: Int) -> List<Layout> {
+  var outcomes = Map<Int, Int>(), parts = List<Layout>()
+
+  // The forks so far that are higher than all that came after them.
+  var peaks = List<Mark>()
+  for at, member in layout {
+    if member.fork is some(fork) {
+      while peaks.last() is some(peak) and peak.fork.depth >= fork.depth { _ = peaks.pop() }
+      peaks.push(Mark { fork, at })
+    }
+
+    // Each outcome keeps the position of the last row that gave it.
+    part = outcomes.position_or_insert(@rows[member.row][test], at)
+    previous = replace(edit outcomes.value_at(part), at)
+    if part == parts.size { parts.push([]) }
+    highest = peaks.get(peaks.partition_point(peak => peak.at <= previous))
+    parts[part].push(Member { row: member.row, fork: highest?.fork })
+  }
+
+  parts
+}
+
+// Counts each question's cost once for every row below it.
+fn Table.cost(self, layout: Layout) -> i128 {
+  // The questions above the latest row, from the top, each marked at its first row.
+  var open = List<Mark>(), total: i128 = 0
+  for at in 1..=layout.size {
+    next = layout.get(at)?.fork
+    var first = at - 1
+    while open.last() is some(above) and above.fork.depth > (next?.depth else -1) {
+      total += i128(@costs[above.fork.test]) * (at - above.at)
+      first = above.at
+      _ = open.pop()
+    }
+
+    if next is some(fork) and open.last()?.fork != fork { open.push(Mark { fork, at: first }) }
+  }
+
+  total
 }

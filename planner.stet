@@ -20,7 +20,8 @@ pub fn propose<Test: Key + Copy + Owned, Outcome: Key + Copy + Owned>(
   }
 
   table = Table { rows, costs: tests.map(test => cost_of(test)) }
-  var members = table.greedy()
+  paths = ids.map(id => current.path(id).map(test => number_of(edit tests, test)))
+  var members = table.search(paths)
 
   // A tree only grows at its leaves, so each question has to be added before those below it.
   members.sort_by_int(member => member.fork?.depth else -1)

@@ -258,3 +258,27 @@ test "a map of no entries, or of one, has nothing to reorganize" {
   map.survey(0, letter)
   expect not map.reorganize(_ => 1)
 }
+
+test "a cheap test is dropped if the dear one after it is enough" {
+  var map = Words.new()
+  for word in ["ax", "by", "cx", "dy"] {
+    _ = map.find_or_insert(
+      word,
+      0,
+      letter,
+      (a, b) => :separated_by(if a[1] == b[1] { 0 } else { 1 }),
+    )
+  }
+
+  expect map.total_cost(first_letter_is_dear) == 404
+  expect map.reorganize(first_letter_is_dear) and map.total_cost(first_letter_is_dear) == 400
+}
+
+test "a removal can leave a test needless even though it still has two outcomes" {
+  (before, ids) = map_of(["aw", "bw", "ax", "by", "bz"])
+  var map = copy before
+  expect map.separator(ids[0], ids[1]) == 0  // Only these two need it.
+  _ = map.remove(ids[1])
+  expect map.path(ids[0]) == [0, 1]
+  expect map.reorganize(at => at + 1) and map.ids().all(id => map.path(id) == [1])
+}

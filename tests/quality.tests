@@ -1,0 +1,61 @@
+// Compares reorganized trees with the cheapest ones, which it finds by trying every tree.
+import questionmap { Cost, QuestionMap }
+import random
+
+type Device = List<Int>
+type Devices = QuestionMap<Device, (), Int, Int>
+
+const test_count = 6
+
+fn answer(device: Device, test: Int) -> Int { device[test] }
+
+// Only uses a test where every device has it on record, as the map has to.
+fn lowest_cost(records: [List<Int?>], costs: [Cost]) -> Int {
+  if records.size <= 1 { return 0 }
+  var totals = List<Int>()
+  for test, cost in costs {
+    if records.any(record => record[test] is none) { continue }
+    parts = records.group_by(record => record[test]).values()
+    if parts.size > 1 {
+      totals.push(cost * records.size + parts.sum(part => lowest_cost(part, costs)))
+    }
+  }
+
+  totals.min() else panic("some test separates them")
+}
+
+// Makes up to ten devices. Tests have two to four outcomes, and about a quarter aren't surveyed.
+fn random_map(edit rng: random.Rng) -> Devices {
+  widths = List.filled_by(test_count, _ => 2 + rng.below(3))
+  var map = Devices.new()
+  for _ in 0..10 {
+    _ = map.find_or_insert(widths.map(width => rng.below(width)), (), answer, (a, b) => {
+      test =
+        List.filled_by(test_count, at => at).first_where(at => a[at] != b[at]) else return :same
+      :separated_by(test)
+    })
+  }
+
+  for test in 0..test_count {
+    if rng.below(4) > 0 { map.survey(test, answer) }
+  }
+
+  map
+}
+
+test "a reorganized tree is nearly always the cheapest, and a second try finds nothing more" {
+  var rng = random.new(1), cheapest_count = 0
+  for _ in 0..500 {
+    var map = random_map(edit rng)
+    costs = List.filled_by(test_count, _ => Cost(1 + rng.below(20)))
+    records = map.ids().map(id => List.filled_by(test_count, test => copy map.outcome(id, test)))
+    lowest = lowest_cost(records, costs)
+    _ = map.reorganize(test => costs[test])
+    total = Int(map.total_cost(test => costs[test]))
+    expect lowest <= total
+    if total == lowest { cheapest_count += 1 }
+    expect not map.reorganize(test => costs[test])
+  }
+
+  expect cheapest_count >= 450
+}
