@@ -4,7 +4,9 @@
 // Finding the cheapest tree is NP-hard. This search starts from two trees, the current one and a
 // greedy one, and improves each for as long as it can. Both moves are needed. Improving only looks
 // one question ahead, so it misses two cheap tests that could replace a dear one. Greed asks a
-// cheap test first, even if the dear one that has to follow makes it needless.
+// cheap test first, even if the dear one that has to follow makes it needless. Small groups
+// are solved exactly.
+import ./exact
 import ./tree { Cost }
 
 // A row maps each test that an entry has taken to its outcome.
@@ -73,10 +75,26 @@ fn Table.improve(self, take start: Layout) -> Layout {
 // is one of the choices, so this never makes it worse.
 fn Table.best_test_to_ask_first(self, edit group: Group) -> Int {
   size = group.members.size
+  if size <= exact.max_rows { return exact.best_first_test(size, @splits(group.members)) }
   @best_test(edit group, (test, parts) => {
     var total = i128(@costs[test]) * size
     for part in parts { total += @cost(part) }
     total
+  })
+}
+
+// Describes each test that separates some of a few rows, whose positions become bits.
+fn Table.splits(self, members: Layout) -> List<exact.Split> {
+  var answers = Map<Int, Map<Int, Int>>()
+  for bit, member in members {
+    for test, outcome in @rows[member.row] {
+      answers.get_or_insert(test, Map()).get_or_insert(outcome, 0) |= 1 << bit
+    }
+  }
+
+  answers.filter_map((test, parts) => {
+    if parts.size < 2 { return none }
+    exact.Split { test, cost: @costs[test], known: parts.values().sum(), parts: parts.values() }
   })
 }
 

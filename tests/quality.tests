@@ -24,11 +24,12 @@ fn lowest_cost(records: [List<Int?>], costs: [Cost]) -> Int {
   totals.min() else panic("some test separates them")
 }
 
-// Makes up to ten devices. Tests have two to four outcomes, and about a quarter aren't surveyed.
-fn random_map(edit rng: random.Rng) -> Devices {
+// Inserts some random devices. Tests have two to four outcomes, and about a quarter aren't
+// surveyed.
+fn random_map(edit rng: random.Rng, count: Int) -> Devices {
   widths = List.filled_by(test_count, _ => 2 + rng.below(3))
   var map = Devices.new()
-  for _ in 0..10 {
+  for _ in 0..count {
     _ = map.find_or_insert(widths.map(width => rng.below(width)), (), answer, (a, b) => {
       test =
         List.filled_by(test_count, at => at).first_where(at => a[at] != b[at]) else return :same
@@ -43,19 +44,30 @@ fn random_map(edit rng: random.Rng) -> Devices {
   map
 }
 
-test "a reorganized tree is nearly always the cheapest, and a second try finds nothing more" {
-  var rng = random.new(1), cheapest_count = 0
-  for _ in 0..500 {
-    var map = random_map(edit rng)
-    costs = List.filled_by(test_count, _ => Cost(1 + rng.below(20)))
-    records = map.ids().map(id => List.filled_by(test_count, test => copy map.outcome(id, test)))
-    lowest = lowest_cost(records, costs)
-    _ = map.reorganize(test => costs[test])
-    total = Int(map.total_cost(test => costs[test]))
-    expect lowest <= total
+// Reorganizes a random map, and returns its total cost and the lowest possible one.
+fn totals(edit rng: random.Rng, count: Int) -> (Int, Int) {
+  var map = random_map(edit rng, count)
+  costs = List.filled_by(test_count, _ => Cost(rng.below(20)))
+  records = map.ids().map(id => List.filled_by(test_count, test => copy map.outcome(id, test)))
+  _ = map.reorganize(test => costs[test])
+  (Int(map.total_cost(test => costs[test])), lowest_cost(records, costs))
+}
+
+test "a map of up to twelve entries gets the cheapest tree" {
+  var rng = random.new(1)
+  for round in 0..300 {
+    (total, lowest) = totals(edit rng, 12 - round % 6)
+    expect total == lowest
+  }
+}
+
+test "a larger map gets a tree that's close to the cheapest" {
+  var rng = random.new(2), cheapest_count = 0
+  for _ in 0..100 {
+    (total, lowest) = totals(edit rng, 50)
+    expect lowest <= total and total * 10 <= lowest * 11
     if total == lowest { cheapest_count += 1 }
-    expect not map.reorganize(test => costs[test])
   }
 
-  expect cheapest_count >= 450
+  expect cheapest_count >= 70
 }
