@@ -24,6 +24,9 @@ pub type Layout = List<Member>
 // A fork, and a position in a layout.
 type Mark { fork: Fork, at: Int }
 
+// A test, and its outcome for each member of a group.
+type Column { test: Int, outcomes: List<Int> = [] }
+
 // The rows that reach one place in a tree that's being laid out.
 type Group {
   // What's left of the earlier tree, for just these rows.
@@ -104,28 +107,36 @@ fn Table.best_test<Score: Ordered + Plain>(
   edit group: Group,
   score: fn(Int, [Layout]) -> Score,
 ) -> Int {
-  usable = @usable_tests(edit group)
-  if usable is [only] { return only }
-  usable.min_by(test => score(test, @split(group.members, test)))
-    else panic("the test at which these rows part in the map's own tree is always usable")
+  usable = @usable_columns(edit group)
+  if usable is [only] { return only.test }
+  best = usable.min_by(column => score(column.test, split(group.members, column.outcomes)))
+  best?.test else panic("the test at which these rows part in the map's own tree is always usable")
 }
 
 // Lists the tests that every row of the group has taken, and that they don't all answer alike. If a
 // row hadn't taken one, nobody could say which branch it belongs in.
-fn Table.usable_tests(self, edit group: Group) -> List<Int> {
+fn Table.usable_columns(self, edit group: Group) -> List<Column> {
   sparsest = group.members.min_by(member => @rows[member.row].size) else panic("no group is empty")
-  var usable = List<Int>()
-  for test, outcome in @rows[sparsest.row] {
-    if group.settled.has(test) { continue }
-    if not group.members.all(member => @rows[member.row].has(test)) { continue }
-    if group.members.all(member => @rows[member.row][test] == outcome) {
-      group.settled.add(test)
-    } else {
-      usable.push(test)
+  var columns = @rows[sparsest.row].filter_map((test, _) => {
+    if group.settled.has(test) { none } else { Column { test } }
+  })
+
+  // Reading a row at a time, and not a test at a time, keeps it in the processor's cache.
+  for index, member in group.members {
+    row = @rows[member.row]
+    for edit column in columns {
+      if row.get(column.test) is some(outcome) { column.outcomes.push(outcome) }
     }
+
+    columns.retain(column => column.outcomes.size > index)
   }
 
-  usable
+  for column in columns {
+    if column.outcomes.all(each => each == column.outcomes[0]) { group.settled.add(column.test) }
+  }
+
+  columns.retain(column => not group.settled.has(column.test))
+  columns
 }
 
 // Builds a new tree from the top, splitting each group of two rows or more by the chosen test.
@@ -140,7 +151,8 @@ fn Table.lay_out(self, earlier: Layout, choose: fn(edit Group) -> Int) -> Layout
     }
 
     test = choose(edit group)
-    for index, members in reverse @split(group.members, test) {
+    outcomes = group.members.map(member => @rows[member.row][test])
+    for index, members in reverse split(group.members, outcomes) {
       pending.push(Group {
         members,
         depth: group.depth + 1,
@@ -155,8 +167,8 @@ fn Table.lay_out(self, earlier: Layout, choose: fn(edit Group) -> Int) -> Layout
 
 // Returns a tree for each outcome of a test, with just the rows that gave it. Two rows that become
 // neighbors part at the highest of the forks that lay between them.
-fn Table.split(self, layout: Layout, test: Int) -> List<Layout> {
-  var outcomes = Map<Int, Int>(), parts = List<Layout>()
+fn split(layout: Layout, outcomes: [Int]) -> List<Layout> {
+  var last_seen = Map<Int, Int>(), parts = List<Layout>()
 
   // The forks so far that are higher than all that came after them.
   var peaks = List<Mark>()
@@ -166,9 +178,8 @@ fn Table.split(self, layout: Layout, test: Int) -> List<Layout> {
       peaks.push(Mark { fork, at })
     }
 
-    // Each outcome keeps the position of the last row that gave it.
-    part = outcomes.position_or_insert(@rows[member.row][test], at)
-    previous = replace(edit outcomes.value_at(part), at)
+    part = last_seen.position_or_insert(outcomes[at], at)
+    previous = replace(edit last_seen.value_at(part), at)
     if part == parts.size { parts.push([]) }
     highest = peaks.get(peaks.partition_point(peak => peak.at <= previous))
     parts[part].push(Member { row: member.row, fork: highest?.fork })
