@@ -1,0 +1,76 @@
+// Times the map on a large tree, a wide one and a deep one, and checks its answers on each.
+import questionmap { Cost, QuestionMap, Verdict }
+
+// A key is a number. The map only learns about it through these tests.
+type Question = bit(Int) | equals(Int) | whole
+type Numbers = QuestionMap<u64, Int, Question, u64>
+
+fn ask(key: u64, question: Question) -> u64 {
+  match question {
+    :bit(at) => (key >> at) & 1
+    :equals(number) => if key == u64(number) { 1 } else { 0 }
+    :whole => key
+  }
+}
+
+fn cost(question: Question) -> Cost {
+  match question {
+    :bit(at) => 1 + (at * 7) % 20
+    :equals(_) => 5
+    :whole => 1000
+  }
+}
+
+fn lowest_different_bit(a: u64, b: u64) -> Question { :bit(Int((a ^ b).trailing_zeros())) }
+fn is_stored_key(_item: u64, stored: u64) -> Question { :equals(Int(stored)) }
+fn whole_key(_item: u64, _stored: u64) -> Question { :whole }
+
+fn timed(label: Str, work: fn()) {
+  start = Clock.monotonic()
+  work()
+  Console.print("  {label}: {(Clock.monotonic() - start).ms()} ms")
+}
+
+fn find_all(map: Numbers, keys: [u64]) {
+  for value, key in keys {
+    id = map.find(key, ask, (a, b) => a == b) else panic("a key is lost")
+    if map.get(id) != value { panic("a key has the wrong value") }
+  }
+}
+
+fn measure(title: Str, keys: [u64], bits: Int, separate: fn(u64, u64) -> Question) {
+  Console.print("{title}: {keys.size} entries, surveyed by {bits} tests")
+  var map = Numbers.new()
+  timed("insert", () => {
+    for value, key in keys {
+      _ = map.find_or_insert(key, value, ask, (a, b) => :separated_by(separate(a, b))) catch _ {
+        panic("the keys are all different")
+      }
+    }
+  })
+
+  timed("find", () => find_all(map, keys))
+  timed("survey", () => {
+    for at in 0..bits { map.survey(:bit(at), ask) }
+  })
+
+  before = map.total_cost(cost)
+  timed("reorganize", () => if not map.reorganize(cost) { panic("no cheaper tree was found") })
+  Console.print("  total cost: {before} to {map.total_cost(cost)}")
+  find_all(map, keys)
+  timed("remove", () => {
+    for id in map.ids() { _ = map.remove(id) }
+  })
+
+  if map.candidate(0, ask) is not none { panic("the tree isn't empty") }
+}
+
+fn main() {
+  size = Env.args().first()?.to_int() else 100_000
+  scattered = List.filled_by(size, n => u64.wrap(u32(n) *% 2_654_435_761))
+  measure("balanced", scattered, 32, lowest_different_bit)
+  measure("wide", scattered, 32, whole_key)
+
+  // Each entry is one level deeper than the last, so its outcomes take quadratic memory.
+  measure("deep", List.filled_by(size.isqrt() * 10, n => u64(n)), 16, is_stored_key)
+}
