@@ -16,7 +16,8 @@ pub fn best_first_test(row_count: Int, splits: [Split]) -> Int {
   solve((1 << row_count) - 1, splits, edit solved).test
 }
 
-// Takes two rows or more. Each call is for fewer rows than its caller's, so few are ever nested.
+// Takes two rows or more.
+// allow(may-not-terminate): each call is for fewer rows than its caller's, and there are few rows.
 fn solve(rows: Int, splits: [Split], edit solved: List<Choice?>) -> Choice {
   if solved[rows] is some(choice) { return choice }
   var best: Choice? = none

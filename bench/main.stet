@@ -66,11 +66,11 @@ fn measure(title: Str, keys: [u64], bits: Int, separate: fn(u64, u64) -> Questio
 }
 
 fn main() {
-  size = Env.args().first()?.to_int() else 100_000
+  size = 100_000
   scattered = List.filled_by(size, n => u64.wrap(u32(n) *% 2_654_435_761))
   measure("balanced", scattered, 32, lowest_different_bit)
   measure("wide", scattered, 32, whole_key)
 
   // Each entry is one level deeper than the last, so its outcomes take quadratic memory.
-  measure("deep", List.filled_by(size.isqrt() * 10, n => u64(n)), 16, is_stored_key)
+  measure("deep", List.filled_by(3000, n => u64(n)), 16, is_stored_key)
 }
