@@ -32,6 +32,13 @@ fn lookup(map: Words, word: Str) -> (Id?, List<Int>) {
   (id, asked)
 }
 
+// All that a caller can learn from a map, and the id that it will give out next.
+fn snapshot(map: Words) -> (Id, List<(Id, Entry<Text, Int>, List<Int>, Map<Int, Char>)>) {
+  entries =
+    map.ids().map(id => (id, copy map.entries[id], map.tree.path(id), copy map.tree.outcomes(id)))
+  (map.next_id, entries)
+}
+
 data Unplugged {}
 
 test "an empty map has no candidate, and a lone entry needs no test" {
@@ -84,7 +91,7 @@ test "a test that gives both the same outcome is refused" {
   }
     and entry == ids[0]
     and outcome == letter("cat", test)
-  expect map == before
+  expect snapshot(map) == snapshot(before)
 }
 
 // Answers 'a' the first time, and then 'z'.
@@ -120,14 +127,14 @@ test "a failure of any of an insertion's three runs changes nothing" {
     first_difference,
   ) fails Unplugged {}
 
-  expect map == before
+  expect snapshot(map) == snapshot(before)
 }
 
 test "a failure of the judge changes nothing" {
   before = map_of(["cat", "cot"]).0
   var map = copy before
   expect map.find_or_insert("bat", 0, letter, (_, _) => fail Unplugged {}) fails Unplugged {}
-  expect map == before
+  expect snapshot(map) == snapshot(before)
 }
 
 test "an entry's path is the tests that a lookup runs" {
@@ -240,7 +247,7 @@ test "a tree that only costs the same isn't adopted" {
   map.survey(2, letter)
   before = copy map
   cost = each(0, 5, Int.max_value())
-  expect not map.reorganize(_ => cost) and map == before
+  expect not map.reorganize(_ => cost) and snapshot(map) == snapshot(before)
 }
 
 test "several cheap tests can replace one dear one" {

@@ -33,35 +33,95 @@ type Question<Test: Key + Copy + Owned, Outcome: Key + Copy + Owned> {
 type Leaf<Test: Key + Copy + Owned, Outcome: Key + Copy + Owned> {
   outcomes: Map<Test, Outcome>,
   place: Place<Outcome>,
+  // The questions above this leaf, along with any that were there and have been dropped.
+  route: ProofOnly<List<Int>>,
 }
 
-pub type Tree<Test: Key + Copy + Owned, Outcome: Key + Copy + Owned> {
+// The nodes are kept apart from the Tree, so that its claims needn't hold in the middle of a
+// change.
+type Nodes<Test: Key + Copy + Owned, Outcome: Key + Copy + Owned> {
   root: Node?,
   questions: Map<Int, Question<Test, Outcome>>,
   leaves: Map<Id, Leaf<Test, Outcome>>,
+}
+
+pub type Tree<Test: Key + Copy + Owned, Outcome: Key + Copy + Owned> {
+  nodes: Nodes<Test, Outcome>,
   next_question: Int,
+}
+  // Each node hangs in one place, and knows which.
+  claim every place: Place<Outcome> {
+    if @nodes.at(place) is some(node) { @nodes.place_of(node) == place }
+  }
+  claim every node: Node {
+    if @nodes.place_of(node) is some(place) { @nodes.at(place) == node }
+  }
+  // Every question separates something, and is newer than the one above it, so there's no cycle.
+  claim every number: Int {
+    if @nodes.test_of(number) is not none {
+      @nodes.branch_count(number) >= 2 and number < @next_question
+    }
+  }
+  claim every number: Int {
+    if @nodes.place_of(:question(number)) is some(:branch(above, _)) { above < number }
+  }
+  // An entry's recorded outcomes lead from the root along its route, which has no other leaf.
+  claim every id: Id {
+    if @nodes.leaves.has(id) { @nodes.keeps_to_route(id) }
+  }
+  claim every id: Id {
+    every number in @nodes.route_of(id) { number < @next_question }
+  }
+
+spec fn Nodes.keeps_to_route(self, id: Id) -> Bool {
+  route = @route_of(id)
+  is_on_route(@at(:root), id, route) and every number in route {
+    if @test_of(number) is some(test) {
+      @outcome(id, test) is some(outcome) and is_on_route(@at(:branch(number, outcome)), id, route)
+    }
+  }
+}
+
+spec fn Nodes.route_of(self, id: Id) -> [Int] {
+  if @leaves.get(id) is some(leaf) { leaf.route } else { [] }
+}
+
+spec fn Nodes.branch_count(self, number: Int) -> Int {
+  @questions.get(number)?.branches.size else 0
+}
+
+spec fn Nodes.test_of(self, number: Int) -> Test? { @questions.get(number)?.test }
+
+spec fn is_on_route(node: Node?, id: Id, route: [Int]) -> Bool {
+  match node {
+    none => false
+    some(:leaf(found)) => found == id
+    some(:question(number)) => route.has(number)
+  }
 }
 
 // One step in growing a tree again in another shape. See `add`.
 pub data Addition<Test> { id: Id, separator: Test? }
 
 pub fn Tree.new() -> Tree<Test, Outcome> {
-  Tree { root: none, questions: Map(), leaves: Map(), next_question: 0 }
+  Tree { nodes: Nodes { root: none, questions: Map(), leaves: Map() }, next_question: 0 }
 }
 
+pub fn Tree.has(self, id: Id) -> Bool { @nodes.leaves.has(id) }
+
 // Lists the entries, oldest first.
-pub fn Tree.ids(self) -> List<Id> { @leaves.keys().sorted() }
+pub fn Tree.ids(self) -> List<Id> { @nodes.leaves.keys().sorted() }
 
 pub fn Tree.outcomes(self, id: Id) -> read Map<Test, Outcome> {
-  require @leaves.has(id)
+  require @has(id)
 
-  @leaves[id].outcomes
+  @nodes.leaves[id].outcomes
 }
 
 pub fn Tree.outcome(self, id: Id, test: Test) -> read Outcome? {
   from self
 
-  (try @leaves.get(id)).outcomes.get(test)
+  @nodes.outcome(id, test)
 }
 
 // Follows the answers down from the root. Returns none if no entry has answered that way.
@@ -69,12 +129,12 @@ pub fn Tree.walk<Test: Key + Copy + Owned, Outcome: Key + Copy + Owned, E>(
   self,
   answer: fn(Test) -> Outcome fails E,
 ) -> Id? fails E {
-  var node = try @root
+  var node = try @nodes.root
   loop {
     match node {
       :leaf(id) => return id
       :question(number) => {
-        question = @questions[number]
+        question = @nodes.questions[number]
         node = try question.branches.get(answer(question.test))
       }
     }
@@ -83,12 +143,12 @@ pub fn Tree.walk<Test: Key + Copy + Owned, Outcome: Key + Copy + Owned, E>(
 
 // Lists the tests that lead to an entry, from the root down.
 pub fn Tree.path(self, id: Id) -> List<Test> {
-  require @leaves.has(id)
+  require @has(id)
 
-  outcomes = @leaves[id].outcomes
+  outcomes = @nodes.leaves[id].outcomes
   var tests = List<Test>(), place: Place<Outcome> = :root
-  while @node_at(place) is some(:question(number)) {
-    test = @questions[number].test
+  while @nodes.at(place) is some(:question(number)) {
+    test = @nodes.questions[number].test
     tests.push(test)
     place = :branch(number, outcomes[test])
   }
@@ -98,7 +158,7 @@ pub fn Tree.path(self, id: Id) -> List<Test> {
 
 pub fn Tree.total_cost(self, cost_of: pure fn(Test) -> Cost) -> i128 {
   var total: i128 = 0
-  for id, _ in @leaves {
+  for id, _ in @nodes.leaves {
     for test in @path(id) { total += cost_of(test) }
   }
 
@@ -107,14 +167,14 @@ pub fn Tree.total_cost(self, cost_of: pure fn(Test) -> Cost) -> i128 {
 
 // Returns the test at which the paths of two entries part.
 pub fn Tree.fork(self, a: Id, b: Id) -> Test {
-  require @leaves.has(a) and @leaves.has(b) and a != b
+  require @has(a) and @has(b) and a != b
 
   var place: Place<Outcome> = :root
   loop {
-    some(:question(number)) = @node_at(place) else panic("two entries never share a leaf")
-    test = @questions[number].test
-    outcome = @leaves[a].outcomes[test]
-    if outcome != @leaves[b].outcomes[test] { return test }
+    some(:question(number)) = @nodes.at(place) else panic("two entries never share a leaf")
+    test = @nodes.questions[number].test
+    outcome = @nodes.leaves[a].outcomes[test]
+    if outcome != @nodes.leaves[b].outcomes[test] { return test }
     place = :branch(number, outcome)
   }
 }
@@ -122,76 +182,277 @@ pub fn Tree.fork(self, a: Id, b: Id) -> Test {
 // Adds an entry where its outcomes lead, so they have to answer each question on the way. If they
 // lead to another entry, the separator has to tell the two apart, and becomes a question.
 pub fn Tree.add(edit self, id: Id, take outcomes: Map<Test, Outcome>, separator: Test?) {
-  require not @leaves.has(id)
+  require not @has(id)
 
-  var place = @place_for(outcomes)
-  if @node_at(place) is some(:leaf(rival)) {
-    test = separator else panic("an entry that meets another needs a separator")
-    if outcomes[test] == @leaves[rival].outcomes[test] { panic("the separator doesn't separate") }
-    number = @next_question
-    @next_question += 1
-    @questions[number] = Question { test, branches: Map(), place }
-    @hang(place, :question(number))
-    @hang(:branch(number, @leaves[rival].outcomes[test]), :leaf(rival))
-    place = :branch(number, outcomes[test])
+  (place, route) = @descend(outcomes)
+  match @nodes.at(place) {
+    some(:leaf(rival)) => {
+      test = separator else panic("an entry that meets another needs a separator")
+      @add_beside(rival, test, id, Leaf { outcomes, place, route })
+    }
+    else => {
+      @nodes.leaves[id] = Leaf { outcomes, place, route }
+      @nodes.hang(place, :leaf(id))
+    }
+  }
+}
+
+// Puts a new question in a rival's place, with the rival and the new leaf below it.
+fn Tree.add_beside(edit self, rival: Id, test: Test, id: Id, take leaf: Leaf<Test, Outcome>) {
+  proved require not @has(id) and @nodes.at(leaf.place) == :leaf(rival)
+  proved require @nodes.leads_to(leaf.outcomes, leaf.route, leaf.place)
+
+  number = @next_question
+  ours: Place<Outcome> = :branch(number, leaf.outcomes[test])
+  theirs: Place<Outcome> = :branch(number, @nodes.leaves[rival].outcomes[test])
+  if ours == theirs { panic("the separator doesn't separate") }
+  @next_question += 1
+  place = leaf.place
+  @nodes.questions[number] = Question { test, branches: Map(), place }
+  @nodes.leaves[id] = Leaf { ..leaf, route: proof_only(leaf.route + [number]) }
+  @nodes.leaves[rival].route = proof_only(@nodes.leaves[rival].route + [number])
+  @nodes.hang(place, :question(number))
+  @nodes.hang(theirs, :leaf(rival))
+  @nodes.hang(ours, :leaf(id))
+
+  spec before = old @nodes
+  prove every other: Int {
+    @nodes.test_of(other) == if other == number { some(test) } else { before.test_of(other) }
   }
 
-  @leaves[id] = Leaf { outcomes, place }
-  @hang(place, :leaf(id))
+  prove every other: Place<Outcome> {
+    other == place
+      or (other is :branch(above, _) and above == number)
+      or @nodes.at(other) == before.at(other)
+  }
+
+  prove every other: Outcome {
+    @nodes.at(:branch(number, other)) is none
+      or ours == :branch(number, other)
+      or theirs == :branch(number, other)
+  }
+
+  prove before.place_of(:leaf(rival)) == place
+  prove every other: Node {
+    @nodes.place_of(other)
+      == if other == :leaf(id) {
+        some(ours)
+      } else if other == :leaf(rival) {
+        some(theirs)
+      } else if other == :question(number) {
+        some(place)
+      } else {
+        before.place_of(other)
+      }
+  }
+
+  prove @nodes.at(place) == :question(number)
+  prove @nodes.at(theirs) == :leaf(rival) and @nodes.at(ours) == :leaf(id)
+  prove every other: Id {
+    @nodes.route_of(other)
+      == if other == id {
+        (old leaf).route + [number]
+      } else if other == rival {
+        before.route_of(rival) + [number]
+      } else {
+        before.route_of(other)
+      }
+  }
+
+  prove every other: Id {
+    every each: Test {
+      @nodes.outcome(other, each)
+        == if other == id { (old leaf).outcomes.get(each) } else { before.outcome(other, each) }
+    }
+  }
+
+  prove @nodes.keeps_to_route(id)
+  prove before.keeps_to_route(rival)
+  prove @nodes.keeps_to_route(rival)
+  prove every other: Id {
+    if before.leaves.has(other) and other != rival { @nodes.keeps_to_route(other) }
+  }
+}
+
+// Returns the place that these outcomes lead to, which is empty or holds a leaf.
+fn Tree.descend(self, outcomes: Map<Test, Outcome>) -> (Place<Outcome>, ProofOnly<List<Int>>) {
+  claim @nodes.leads_to(outcomes, result.1, result.0)
+  claim @nodes.at(result.0) is not some(:question(_))
+
+  var place: Place<Outcome> = :root
+  spec var route: [Int] = []
+  while @nodes.at(place) is some(:question(number)) {
+    invariant @nodes.leads_to(outcomes, route, place)
+
+    spec route = route + [number]
+    place = :branch(number, outcomes[@nodes.questions[number].test])
+  }
+
+  (place, proof_only(route))
+}
+
+// Whether these outcomes lead from the root to a place, through just the questions on the route.
+spec fn Nodes.leads_to(
+  self,
+  outcomes: Map<Test, Outcome>,
+  route: [Int],
+  end: Place<Outcome>,
+) -> Bool {
+  (if end is :branch(above, _) { @questions.has(above) })
+    and @heads_for(:root, route, end)
+    and every number in route {
+      @test_of(number) is some(test)
+        and outcomes.get(test) is some(outcome)
+        and @heads_for(:branch(number, outcome), route, end)
+    }
+}
+
+spec fn Nodes.heads_for(self, place: Place<Outcome>, route: [Int], end: Place<Outcome>) -> Bool {
+  place == end or (@at(place) is some(:question(number)) and route.has(number))
 }
 
 // Removes an entry. If its question has only one branch left, that branch takes the question's
 // place. No other question loses a branch, so no other becomes needless in that way.
 pub fn Tree.remove(edit self, id: Id) {
-  leaf = @leaves.swap_remove(id) else return
+  leaf = @nodes.leaves.swap_remove(id) else return
+  prove (old @nodes).place_of(:leaf(id)) == leaf.place
+  prove (old @nodes).at(leaf.place) == :leaf(id)
   :branch(number, outcome) = leaf.place else {
-    @root = none
+    @nodes.root = none
     return
   }
 
-  edit question = @questions[number]
-  question.branches.swap_remove(outcome)
+  @nodes.questions[number].branches.swap_remove(outcome)
+  prove every other: Place<Outcome> {
+    @nodes.at(other) == if other == leaf.place { none } else { (old @nodes).at(other) }
+  }
+
+  prove every other: Node {
+    @nodes.place_of(other) == if other == :leaf(id) { none } else { (old @nodes).place_of(other) }
+  }
+
+  prove every other: Int { @nodes.test_of(other) == (old @nodes).test_of(other) }
+  prove every other: Id {
+    other == id or @nodes.route_of(other) == (old @nodes).route_of(other)
+  }
+
+  prove every other: Id {
+    every test: Test {
+      other == id or @nodes.outcome(other, test) == (old @nodes).outcome(other, test)
+    }
+  }
+
+  prove every other: Id {
+    if @nodes.leaves.has(other) {
+      (old @nodes).keeps_to_route(other) and @nodes.keeps_to_route(other)
+    }
+  }
+
+  question = @nodes.questions[number]
   if question.branches.size == 1 {
     place = question.place
     survivor = question.branches.value_at(0)
-    @questions.swap_remove(number)
-    @hang(place, survivor)
+    spec below: Place<Outcome> = :branch(number, question.branches.key_at(0))
+    prove @nodes.at(below) == survivor and @nodes.place_of(survivor) == below
+    prove every other: Outcome {
+      if @nodes.at(:branch(number, other)) is not none { below == :branch(number, other) }
+    }
+
+    prove @nodes.place_of(:question(number)) == place and @nodes.at(place) == :question(number)
+    spec before = @nodes
+    @nodes.questions.swap_remove(number)
+    prove every other: Place<Outcome> {
+      @nodes.at(other) == if other == below { none } else { before.at(other) }
+    }
+
+    prove every other: Node {
+      @nodes.place_of(other)
+        == if other == :question(number) { none } else { before.place_of(other) }
+    }
+
+    prove every other: Int {
+      other == number or @nodes.test_of(other) == before.test_of(other)
+    }
+
+    prove every other: Id { @nodes.route_of(other) == before.route_of(other) }
+    prove every other: Id {
+      every test: Test { @nodes.outcome(other, test) == before.outcome(other, test) }
+    }
+
+    @nodes.hang(place, survivor)
+    prove every other: Id {
+      if before.leaves.has(other) and before.route_of(other).has(number) {
+        is_on_route(survivor, other, before.route_of(other))
+      }
+    }
+
+    prove every other: Id {
+      if before.leaves.has(other) { @nodes.keeps_to_route(other) }
+    }
   }
 }
 
 // Keeps an entry's outcome for a test that it hadn't taken.
 pub fn Tree.record(edit self, id: Id, take test: Test, take outcome: Outcome) {
-  require @leaves.has(id) and @outcome(id, test) is none
+  require @has(id) and @outcome(id, test) is none
 
-  @leaves[id].outcomes[test] = outcome
+  @nodes.leaves[id].outcomes[test] = outcome
 }
 
 // Grows a second tree from the same entries and outcomes, by the given additions.
 pub fn Tree.regrown(self, plan: [Addition<Test>]) -> Tree<Test, Outcome> {
   var grown = Tree<Test, Outcome>.new()
   for step in plan { grown.add(step.id, @outcomes(step.id), step.separator) }
-  if not @leaves.all((id, _) => grown.leaves.has(id)) { panic("the plan leaves out an entry") }
+  if not @nodes.leaves.all((id, _) => grown.has(id)) { panic("the plan leaves out an entry") }
+
   grown
 }
 
-// Returns the place that these outcomes lead to, which is empty or holds a leaf.
-fn Tree.place_for(self, outcomes: Map<Test, Outcome>) -> Place<Outcome> {
-  var place: Place<Outcome> = :root
-  while @node_at(place) is some(:question(number)) {
-    place = :branch(number, outcomes[@questions[number].test])
-  }
+fn Nodes.outcome(self, id: Id, test: Test) -> read Outcome? {
+  from self
 
-  place
+  (try @leaves.get(id)).outcomes.get(test)
 }
 
-fn Tree.node_at(self, place: Place<Outcome>) -> Node? {
+fn Nodes.at(self, place: Place<Outcome>) -> Node? {
   match place {
     :root => @root
     :branch(number, outcome) => (try @questions.get(number)).branches.get(outcome)
   }
 }
 
-fn Tree.hang(edit self, place: Place<Outcome>, node: Node) {
+spec fn Nodes.place_of(self, node: Node) -> Place<Outcome>? {
+  match node {
+    :leaf(id) => @leaves.get(id)?.place
+    :question(number) => @questions.get(number)?.place
+  }
+}
+
+fn Nodes.hang(edit self, place: Place<Outcome>, node: Node) {
+  claim every other: Place<Outcome> {
+    @at(other) == if other == place { some(node) } else { (old self).at(other) }
+  }
+
+  claim every other: Node {
+    @place_of(other) == if other == node { some(place) } else { (old self).place_of(other) }
+  }
+
+  claim every number: Int { @test_of(number) == (old self).test_of(number) }
+  claim every number: Int {
+    @branch_count(number)
+      == (old self).branch_count(number)
+        + if place is :branch(above, _) and above == number and (old self).at(place) is none {
+          1
+        } else {
+          0
+        }
+  }
+
+  claim every id: Id { @route_of(id) == (old self).route_of(id) }
+  claim every id: Id {
+    every test: Test { @outcome(id, test) == (old self).outcome(id, test) }
+  }
+
   match place {
     :root => @root = node
     :branch(number, outcome) => @questions[number].branches[outcome] = node

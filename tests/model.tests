@@ -42,6 +42,11 @@ fn separating_probe(a: Device, b: Device, first: Probe) -> Probe {
   (probes[first..] + probes).first_where(probe => a[probe] != b[probe]) else panic("they're equal")
 }
 
+// Each entry's path and outcomes. `check` covers the keys and values.
+fn snapshot(map: Devices) -> List<(Id, List<Probe>?, List<Answer?>)> {
+  map.ids().map(id => (id, map.path(id), probes.map(probe => copy map.outcome(id, probe))))
+}
+
 fn World.pick(self, number: u8) -> Stored? {
   if @stored.is_empty() { none } else { @stored[Int(number) % @stored.size] }
 }
@@ -64,13 +69,13 @@ fn World.insert(edit self, device: Device, value: u8, supply: fn(Device) -> Prob
     (key, probe) => logged(edit runs, key, probe),
     (item, key) => if item == key { :same } else { :separated_by(supply(key)) },
   ) catch NotSeparating { .. } {
-    expect is_refused and @map == before
+    expect is_refused and snapshot(@map) == snapshot(before)
     return
   }
 
   expect not is_refused
   match insertion {
-    :matched(id) => expect twin?.id == id and @map == before
+    :matched(id) => expect twin?.id == id and snapshot(@map) == snapshot(before)
     :added(id) => {
       expect twin is none and @used_ids.add(id)
       if rival is some(key) { expect @map.path(id)?.last() == supply(key) }
@@ -105,7 +110,7 @@ fn World.apply(edit self, step: Step) {
       if @map.reorganize(probe => Cost(costs[probe])) {
         expect @spent(costs) < spent
       } else {
-        expect @map == before
+        expect snapshot(@map) == snapshot(before)
       }
     }
   }
