@@ -11,7 +11,7 @@
 pub module
 
 import ./planner
-import ./tree { Tree }
+import ./tree { Tree, Walk }
 
 // Refers to an entry, and finds nothing once that entry is removed.
 pub type Id = tree.Id
@@ -50,8 +50,14 @@ pub type QuestionMap<K: Owned, V: Owned, Test: Key + Copy + Owned, Outcome: Key 
   tree: Tree<Test, Outcome>,
   next_id: Id,
 }
+  claim every id: Id { @entries.has(id) == @tree.has(id) }
+  claim every id: Id {
+    if @entries.has(id) { id < @next_id }
+  }
 
 pub fn QuestionMap.new() -> QuestionMap<K, V, Test, Outcome> {
+  claim every id: Id { not result.has(id) }
+
   QuestionMap { entries: Map(), tree: Tree.new(), next_id: Id.first() }
 }
 
@@ -81,6 +87,13 @@ pub fn QuestionMap.path(self, id: Id) -> List<Test>? {
 // Names a test that the two entries are recorded as answering differently. Returns none only if
 // they're the same entry, or one of them isn't in the map.
 pub fn QuestionMap.separator(self, a: Id, b: Id) -> Test? {
+  claim never panics
+  claim terminates
+  claim (result is not none) == (a != b and @has(a) and @has(b))
+  claim if result is some(test) {
+    @outcome(a, test) is some(first) and @outcome(b, test) is some(second) and first != second
+  }
+
   if a != b and @has(a) and @has(b) { @tree.fork(a, b) } else { none }
 }
 
@@ -91,6 +104,19 @@ pub fn QuestionMap.candidate<K, V, Test, Outcome, E>(
   item: K,
   run: fn(K, Test) -> Outcome fails E,
 ) -> Id? fails E {
+  claim if succeeds and result is some(id) { @has(id) }
+  claim every id: Id {
+    if succeeds and @answers_as(id, item, run) { result == id }
+  }
+
+  @walk(item, run).candidate
+}
+
+fn QuestionMap.walk<K, V, Test, Outcome, E>(
+  self,
+  item: K,
+  run: fn(K, Test) -> Outcome fails E,
+) -> Walk<Test, Outcome> fails E {
   @tree.walk(test => run(item, test))
 }
 
@@ -101,6 +127,19 @@ pub fn QuestionMap.find<K, V, Test, Outcome, E>(
   run: fn(K, Test) -> Outcome fails E,
   is_same: fn(K, K) -> Bool fails E,
 ) -> Id? fails E {
+  claim if succeeds and result is some(id) {
+    @key(id) is some(key) and is_same(item, key) returns true
+  }
+
+  claim every id: Id {
+    if succeeds
+        and @answers_as(id, item, run)
+        and @key(id) is some(key)
+        and is_same(item, key) returns true {
+      result == id
+    }
+  }
+
   id = try @candidate(item, run)
   if is_same(item, @entries[id].key) { id } else { none }
 }
@@ -116,9 +155,43 @@ pub fn QuestionMap.find_or_insert<K, V, Test, Outcome, E>(
   run: fn(K, Test) -> Outcome fails E,
   judge: fn(K, K) -> Verdict<Test> fails E,
 ) -> Insertion fails E | NotSeparating<Test, Outcome> {
-  var outcomes = Map<Test, Outcome>(), separator: Test? = none
-  candidate = @tree.walk(test => outcomes.get_or_insert_by(test, () => run(item, test)))
-  if candidate is some(rival) {
+  claim if fails or result is :matched(_) { identical(self, old self) }
+  claim if succeeds and result is :added(id) {
+    not (old self).has(id)
+      and identical(@key(id), some(old item))
+      and identical(@get(id), some(old value))
+      and every other: Id { other == id or @keeps(other, old self) }
+  }
+
+  // What's recorded for a new entry is what the item really answered, so it will be found again.
+  claim if succeeds and result is :added(id) { @answers_as(id, old item, run) }
+
+  // An item that answers as a stored entry did, and that the judge would confirm, isn't stored
+  // twice.
+  claim every id: Id {
+    if (old self).answers_as(id, old item, run)
+        and (old self).key(id) is some(key)
+        and judge(old item, key) returns :same {
+      if succeeds { result == :matched(id) }
+    }
+  }
+
+  // A supplied test is refused exactly when it gives both the same outcome.
+  claim if (old self).candidate(old item, run) returns some(rival)
+      and (old self).key(rival) is some(key)
+      and judge(old item, key) returns :separated_by(test)
+      and run(old item, test) returns ours
+      and run(key, test) returns fresh {
+    if ours == ((old self).outcome(rival, test) else fresh) {
+      fails NotSeparating { .. }
+    } else {
+      succeeds and result is :added(_)
+    }
+  }
+
+  walk = @walk(item, run)
+  var outcomes = walk.outcomes, separator: Test? = none
+  if walk.candidate is some(rival) {
     :separated_by(test) = judge(item, @entries[rival].key) else return :matched(rival)
     ours = outcomes.get_or_insert_by(test, () => run(item, test))
     theirs = @outcome(rival, test) else run(@entries[rival].key, test)
@@ -127,6 +200,7 @@ pub fn QuestionMap.find_or_insert<K, V, Test, Outcome, E>(
     separator = test
   }
 
+  prove every test, outcome in outcomes { run(item, test) returns given and given == outcome }
   id = @next_id
   @next_id = id.next()
   @tree.add(id, outcomes, separator)
@@ -137,6 +211,13 @@ pub fn QuestionMap.find_or_insert<K, V, Test, Outcome, E>(
 // Removes an entry, and returns its key and value. A test that's left with nothing to separate is
 // dropped from the tree, though the other entries keep their outcomes for it.
 pub fn QuestionMap.remove(edit self, id: Id) -> (K, V)? {
+  claim (result is not none) == (old self).has(id) and not @has(id)
+  claim if result is some((key, value)) {
+    identical(some(key), (old self).key(id)) and identical(some(value), (old self).get(id))
+  }
+
+  claim every other: Id { other == id or @keeps(other, old self) }
+
   Entry { key, value } = try @entries.swap_remove(id)
   @tree.remove(id)
   (key, value)
@@ -150,6 +231,11 @@ pub fn QuestionMap.record<K, V, Test, Outcome, E>(
   test: Test,
   run: fn(K, Test) -> Outcome fails E,
 ) -> ignorable Outcome? fails E {
+  claim every each: Id { @keeps(each, old self) }
+  claim if succeeds {
+    result == @outcome(id, test) and (result is not none) == @has(id)
+  }
+
   if @outcome(id, test) is none { @tree.record(id, test, run(try @key(id), test)) }
   @outcome(id, test)
 }
@@ -161,7 +247,18 @@ pub fn QuestionMap.survey<K, V, Test, Outcome, E>(
   test: Test,
   run: fn(K, Test) -> Outcome fails E,
 ) fails E {
-  for id in @ids() { @record(id, test, run) }
+  claim every id: Id { @keeps(id, old self) }
+  claim every id: Id {
+    if succeeds and @has(id) { @outcome(id, test) is not none }
+  }
+
+  ids = @ids()
+  for done, id in ids {
+    invariant every each: Id { @keeps(each, old self) }
+    invariant every each in ids[..done] { @outcome(each, test) is not none }
+
+    @record(id, test, run)
+  }
 }
 
 // Returns what it costs to identify every entry once. That can be too large for an Int.
@@ -172,8 +269,39 @@ pub fn QuestionMap.total_cost(self, cost_of: pure fn(Test) -> Cost) -> i128 {
 // Looks for a tree with a lower total cost, and returns whether it found and adopted one. It runs
 // no tests, so it can only ask a test where every entry below has a recorded outcome for it.
 pub fn QuestionMap.reorganize(edit self, cost_of: pure fn(Test) -> Cost) -> Bool {
+  claim if result {
+    @total_cost(cost_of) < (old self).total_cost(cost_of)
+  } else {
+    identical(self, old self)
+  }
+
+  claim every id: Id { @keeps(id, old self) }
+
   proposed = @tree.regrown(planner.propose(@tree, cost_of))
   if proposed.total_cost(cost_of) >= @tree.total_cost(cost_of) { return false }
   @tree = proposed
   true
+}
+
+// The claims above are written in terms of these definitions, which are never compiled.
+
+// Whether an item gives every outcome that's recorded for a stored entry.
+pub spec fn QuestionMap.answers_as<K, V, Test, Outcome, E>(
+  self,
+  id: Id,
+  item: K,
+  run: fn(K, Test) -> Outcome fails E,
+) -> Bool {
+  @has(id) and every test: Test {
+    if @outcome(id, test) is some(recorded) {
+      run(item, test) returns outcome and outcome == recorded
+    }
+  }
+}
+
+// Whether an id has the same key and value as before, if any, and every outcome that it had.
+pub spec fn QuestionMap.keeps(self, id: Id, before: QuestionMap<K, V, Test, Outcome>) -> Bool {
+  identical(@key(id), before.key(id)) and identical(@get(id), before.get(id)) and every test: Test {
+    if before.outcome(id, test) is some(recorded) { @outcome(id, test) == recorded }
+  }
 }

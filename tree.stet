@@ -92,6 +92,11 @@ spec fn Nodes.branch_count(self, number: Int) -> Int {
 
 spec fn Nodes.test_of(self, number: Int) -> Test? { @questions.get(number)?.test }
 
+// An upper limit on the questions from a place down, which falls with each step of a walk.
+spec fn Tree.questions_below(self, place: Place<Outcome>) -> Int {
+  if @nodes.at(place) is some(:question(number)) { @next_question - number } else { 0 }
+}
+
 spec fn is_on_route(node: Node?, id: Id, route: [Int]) -> Bool {
   match node {
     none => false
@@ -100,10 +105,18 @@ spec fn is_on_route(node: Node?, id: Id, route: [Int]) -> Bool {
   }
 }
 
+// The one entry that some answers don't rule out, if there is one, and those answers.
+pub data Walk<Test: Key + Copy + Owned, Outcome: Key + Copy + Owned> {
+  candidate: Id?,
+  outcomes: Map<Test, Outcome>,
+}
+
 // One step in growing a tree again in another shape. See `add`.
 pub data Addition<Test> { id: Id, separator: Test? }
 
 pub fn Tree.new() -> Tree<Test, Outcome> {
+  claim every id: Id { not result.has(id) }
+
   Tree { nodes: Nodes { root: none, questions: Map(), leaves: Map() }, next_question: 0 }
 }
 
@@ -124,20 +137,55 @@ pub fn Tree.outcome(self, id: Id, test: Test) -> read Outcome? {
   @nodes.outcome(id, test)
 }
 
-// Follows the answers down from the root. Returns none if no entry has answered that way.
+// Follows the answers down from the root, and asks for nothing else.
 pub fn Tree.walk<Test: Key + Copy + Owned, Outcome: Key + Copy + Owned, E>(
   self,
   answer: fn(Test) -> Outcome fails E,
-) -> Id? fails E {
-  var node = try @nodes.root
+) -> Walk<Test, Outcome> fails E {
+  claim if succeeds and result.candidate is some(id) { @has(id) }
+
+  // Every other entry is ruled out by an answer.
+  claim if succeeds {
+    every id: Id {
+      if @has(id) and @agrees(id, result.outcomes) { result.candidate == id }
+    }
+  }
+
+  claim if succeeds {
+    every test, outcome in result.outcomes { answer(test) == outcome }
+  }
+
+  var outcomes = Map<Test, Outcome>(), place: Place<Outcome> = :root
   loop {
-    match node {
-      :leaf(id) => return id
-      :question(number) => {
-        question = @nodes.questions[number]
-        node = try question.branches.get(answer(question.test))
+    invariant every id: Id {
+      if @has(id) and @agrees(id, outcomes) {
+        is_on_route(@nodes.at(place), id, @nodes.route_of(id))
       }
     }
+
+    invariant every test, outcome in outcomes { answer(test) == outcome }
+
+    match @nodes.at(place) {
+      none => return Walk { candidate: none, outcomes }
+      some(:leaf(id)) => return Walk { candidate: id, outcomes }
+      some(:question(number)) => {
+        test = @nodes.questions[number].test
+        if not outcomes.has(test) { outcomes[test] = answer(test) }
+        place = :branch(number, outcomes[test])
+      }
+    }
+  }
+}
+
+// Whether an entry is in both trees with the same outcomes, or in neither.
+pub spec fn Tree.is_same_entry(self, id: Id, other: Tree<Test, Outcome>) -> Bool {
+  @has(id) == other.has(id) and every test: Test { @outcome(id, test) == other.outcome(id, test) }
+}
+
+// Whether none of these outcomes differs from one that's recorded for the entry.
+pub spec fn Tree.agrees(self, id: Id, outcomes: Map<Test, Outcome>) -> Bool {
+  every test, outcome in outcomes {
+    if @outcome(id, test) is some(recorded) { recorded == outcome }
   }
 }
 
@@ -168,9 +216,18 @@ pub fn Tree.total_cost(self, cost_of: pure fn(Test) -> Cost) -> i128 {
 // Returns the test at which the paths of two entries part.
 pub fn Tree.fork(self, a: Id, b: Id) -> Test {
   require @has(a) and @has(b) and a != b
+  claim never panics
+  claim terminates
+  claim @outcome(a, result) is some(first)
+    and @outcome(b, result) is some(second)
+    and first != second
 
   var place: Place<Outcome> = :root
   loop {
+    invariant is_on_route(@nodes.at(place), a, @nodes.route_of(a))
+    invariant is_on_route(@nodes.at(place), b, @nodes.route_of(b))
+    decreases @questions_below(place)
+
     some(:question(number)) = @nodes.at(place) else panic("two entries never share a leaf")
     test = @nodes.questions[number].test
     outcome = @nodes.leaves[a].outcomes[test]
@@ -183,6 +240,8 @@ pub fn Tree.fork(self, a: Id, b: Id) -> Test {
 // lead to another entry, the separator has to tell the two apart, and becomes a question.
 pub fn Tree.add(edit self, id: Id, take outcomes: Map<Test, Outcome>, separator: Test?) {
   require not @has(id)
+  claim @has(id) and every test: Test { @outcome(id, test) == (old outcomes).get(test) }
+  claim every other: Id { other == id or @is_same_entry(other, old self) }
 
   (place, route) = @descend(outcomes)
   match @nodes.at(place) {
@@ -201,6 +260,8 @@ pub fn Tree.add(edit self, id: Id, take outcomes: Map<Test, Outcome>, separator:
 fn Tree.add_beside(edit self, rival: Id, test: Test, id: Id, take leaf: Leaf<Test, Outcome>) {
   proved require not @has(id) and @nodes.at(leaf.place) == :leaf(rival)
   proved require @nodes.leads_to(leaf.outcomes, leaf.route, leaf.place)
+  claim @has(id) and every each: Test { @outcome(id, each) == (old leaf).outcomes.get(each) }
+  claim every other: Id { other == id or @is_same_entry(other, old self) }
 
   number = @next_question
   ours: Place<Outcome> = :branch(number, leaf.outcomes[test])
@@ -314,6 +375,9 @@ spec fn Nodes.heads_for(self, place: Place<Outcome>, route: [Int], end: Place<Ou
 // Removes an entry. If its question has only one branch left, that branch takes the question's
 // place. No other question loses a branch, so no other becomes needless in that way.
 pub fn Tree.remove(edit self, id: Id) {
+  claim not @has(id)
+  claim every other: Id { other == id or @is_same_entry(other, old self) }
+
   leaf = @nodes.leaves.swap_remove(id) else return
   prove (old @nodes).place_of(:leaf(id)) == leaf.place
   prove (old @nodes).at(leaf.place) == :leaf(id)
@@ -395,14 +459,29 @@ pub fn Tree.remove(edit self, id: Id) {
 // Keeps an entry's outcome for a test that it hadn't taken.
 pub fn Tree.record(edit self, id: Id, take test: Test, take outcome: Outcome) {
   require @has(id) and @outcome(id, test) is none
+  claim @has(id) and every each: Test {
+    @outcome(id, each)
+      == if each == old test { some(old outcome) } else { (old self).outcome(id, each) }
+  }
+
+  claim every other: Id { other == id or @is_same_entry(other, old self) }
 
   @nodes.leaves[id].outcomes[test] = outcome
 }
 
 // Grows a second tree from the same entries and outcomes, by the given additions.
 pub fn Tree.regrown(self, plan: [Addition<Test>]) -> Tree<Test, Outcome> {
+  claim every id: Id { result.is_same_entry(id, self) }
+
   var grown = Tree<Test, Outcome>.new()
-  for step in plan { grown.add(step.id, @outcomes(step.id), step.separator) }
+  for step in plan {
+    invariant every id: Id {
+      if grown.has(id) { grown.is_same_entry(id, self) }
+    }
+
+    grown.add(step.id, @outcomes(step.id), step.separator)
+  }
+
   if not @nodes.leaves.all((id, _) => grown.has(id)) { panic("the plan leaves out an entry") }
 
   grown

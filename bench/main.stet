@@ -1,5 +1,5 @@
 // Times the map on a large tree, a wide one and a deep one, and checks its answers on each.
-import questionmap { Cost, QuestionMap, Verdict }
+import questionmap { Cost, QuestionMap }
 
 // A key is a number. The map only learns about it through these tests.
 type Question = bit(Int) | equals(Int) | whole
@@ -43,8 +43,12 @@ fn measure(title: Str, keys: [u64], bits: Int, separate: fn(u64, u64) -> Questio
   var map = Numbers.new()
   timed("insert", () => {
     for value, key in keys {
-      _ = map.find_or_insert(key, value, ask, (a, b) => :separated_by(separate(a, b))) catch _ {
-        panic("the keys are all different")
+      _ = map.find_or_insert(key, value, ask, (a, b) => if a == b {
+        :same
+      } else {
+        :separated_by(separate(a, b))
+      }) catch _ {
+        panic("each test separates different keys")
       }
     }
   })

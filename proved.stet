@@ -1,0 +1,34 @@
+// A function that takes a closure is only proved for the closures that something gives it. These
+// calls give it ones that can answer in any way, or fail. Users can't import this file.
+import ./questionmap { Cost, Id, Insertion, QuestionMap, Verdict }
+
+// A device is a table of its outcomes, and fails the tests that aren't in it.
+pub data Device { name: Int, outcomes: Map<Int, Int> }
+pub data Broken {}
+pub type Devices = QuestionMap<Device, Int, Int, Int>
+
+fn run(device: Device, test: Int) -> Int { device.outcomes.get(test) else fail Broken {} }
+
+pub fn candidate(map: Devices, item: Device) -> Id? { map.candidate(item, run) }
+
+pub fn find(map: Devices, item: Device, confirmed: Map<Int, Bool>) -> Id? {
+  map.find(item, run, (_, key) => confirmed.get(key.name) else fail Broken {})
+}
+
+pub fn insert(
+  edit map: Devices,
+  item: Device,
+  value: Int,
+  verdicts: Map<Int, Verdict<Int>>,
+) -> Insertion {
+  map.find_or_insert(item, value, run, (_, key) => verdicts.get(key.name) else fail Broken {})
+}
+
+pub fn separator(map: Devices, a: Id, b: Id) -> Int? { map.separator(a, b) }
+pub fn remove(edit map: Devices, id: Id) -> (Device, Int)? { map.remove(id) }
+pub fn record(edit map: Devices, id: Id, test: Int) -> Int? { map.record(id, test, run) }
+pub fn survey(edit map: Devices, test: Int) { map.survey(test, run) }
+
+pub fn reorganize(edit map: Devices, costs: Map<Int, Cost>) -> Bool {
+  map.reorganize(test => costs.get(test) else 0)
+}
