@@ -3,6 +3,8 @@
 //
 // Questions refer to each other by number, so that nothing recurses, however deep the tree grows.
 
+part proofs/tree
+
 // Refers to an entry. A map never gives out the same id twice. Nothing ties an id to its map, so
 // use it only with the one that it came from.
 pub type Id { number: Int }
@@ -72,38 +74,6 @@ pub type Tree<Test: Key + Copy + Owned, Outcome: Key + Copy + Owned> {
   claim every id: Id {
     every number in @nodes.route_of(id) { number < @next_question }
   }
-
-spec fn Nodes.keeps_to_route(self, id: Id) -> Bool {
-  route = @route_of(id)
-  is_on_route(@at(:root), id, route) and every number in route {
-    if @test_of(number) is some(test) {
-      @outcome(id, test) is some(outcome) and is_on_route(@at(:branch(number, outcome)), id, route)
-    }
-  }
-}
-
-spec fn Nodes.route_of(self, id: Id) -> [Int] {
-  if @leaves.get(id) is some(leaf) { leaf.route } else { [] }
-}
-
-spec fn Nodes.branch_count(self, number: Int) -> Int {
-  @questions.get(number)?.branches.size else 0
-}
-
-spec fn Nodes.test_of(self, number: Int) -> Test? { @questions.get(number)?.test }
-
-// An upper limit on the questions from a place down, which falls with each step of a walk.
-spec fn Tree.questions_below(self, place: Place<Outcome>) -> Int {
-  if @nodes.at(place) is some(:question(number)) { @next_question - number } else { 0 }
-}
-
-spec fn is_on_route(node: Node?, id: Id, route: [Int]) -> Bool {
-  match node {
-    none => false
-    some(:leaf(found)) => found == id
-    some(:question(number)) => route.has(number)
-  }
-}
 
 // The one entry that some answers don't rule out, if there is one, and those answers.
 pub data Walk<Test: Key + Copy + Owned, Outcome: Key + Copy + Owned> {
@@ -177,18 +147,6 @@ pub fn Tree.walk<Test: Key + Copy + Owned, Outcome: Key + Copy + Owned, E>(
   }
 }
 
-// Whether an entry is in both trees with the same outcomes, or in neither.
-pub spec fn Tree.is_same_entry(self, id: Id, other: Tree<Test, Outcome>) -> Bool {
-  @has(id) == other.has(id) and every test: Test { @outcome(id, test) == other.outcome(id, test) }
-}
-
-// Whether none of these outcomes differs from one that's recorded for the entry.
-pub spec fn Tree.agrees(self, id: Id, outcomes: Map<Test, Outcome>) -> Bool {
-  every test, outcome in outcomes {
-    if @outcome(id, test) is some(recorded) { recorded == outcome }
-  }
-}
-
 // Lists the tests that lead to an entry, from the root down.
 pub fn Tree.path(self, id: Id) -> List<Test> {
   require @has(id)
@@ -216,8 +174,6 @@ pub fn Tree.total_cost(self, cost_of: pure fn(Test) -> Cost) -> i128 {
 // Returns the test at which the paths of two entries part.
 pub fn Tree.fork(self, a: Id, b: Id) -> Test {
   require @has(a) and @has(b) and a != b
-  claim never panics
-  claim terminates
   claim @outcome(a, result) is some(first)
     and @outcome(b, result) is some(second)
     and first != second
@@ -276,63 +232,9 @@ fn Tree.add_beside(edit self, rival: Id, test: Test, id: Id, take leaf: Leaf<Tes
   @nodes.hang(theirs, :leaf(rival))
   @nodes.hang(ours, :leaf(id))
 
-  spec before = old @nodes
-  prove every other: Int {
-    @nodes.test_of(other) == if other == number { some(test) } else { before.test_of(other) }
-  }
-
-  prove every other: Place<Outcome> {
-    other == place
-      or (other is :branch(above, _) and above == number)
-      or @nodes.at(other) == before.at(other)
-  }
-
-  prove every other: Outcome {
-    @nodes.at(:branch(number, other)) is none
-      or ours == :branch(number, other)
-      or theirs == :branch(number, other)
-  }
-
-  prove before.place_of(:leaf(rival)) == place
-  prove every other: Node {
-    @nodes.place_of(other)
-      == if other == :leaf(id) {
-        some(ours)
-      } else if other == :leaf(rival) {
-        some(theirs)
-      } else if other == :question(number) {
-        some(place)
-      } else {
-        before.place_of(other)
-      }
-  }
-
-  prove @nodes.at(place) == :question(number)
-  prove @nodes.at(theirs) == :leaf(rival) and @nodes.at(ours) == :leaf(id)
-  prove every other: Id {
-    @nodes.route_of(other)
-      == if other == id {
-        (old leaf).route + [number]
-      } else if other == rival {
-        before.route_of(rival) + [number]
-      } else {
-        before.route_of(other)
-      }
-  }
-
-  prove every other: Id {
-    every each: Test {
-      @nodes.outcome(other, each)
-        == if other == id { (old leaf).outcomes.get(each) } else { before.outcome(other, each) }
-    }
-  }
-
-  prove @nodes.keeps_to_route(id)
-  prove before.keeps_to_route(rival)
-  prove @nodes.keeps_to_route(rival)
-  prove every other: Id {
-    if before.leaves.has(other) and other != rival { @nodes.keeps_to_route(other) }
-  }
+  prove (old @nodes).place_of(:leaf(rival)) == place
+  prove @nodes.has_new_fork(old @nodes, number, test, rival, theirs, id, ours, old leaf)
+  proof routes_survive_fork(old @nodes, @nodes, number, test, rival, theirs, id, ours, old leaf)
 }
 
 // Returns the place that these outcomes lead to, which is empty or holds a leaf.
@@ -343,33 +245,11 @@ fn Tree.descend(self, outcomes: Map<Test, Outcome>) -> (Place<Outcome>, ProofOnl
   var place: Place<Outcome> = :root
   spec var route: [Int] = []
   while @nodes.at(place) is some(:question(number)) {
-    invariant @nodes.leads_to(outcomes, route, place)
-
     spec route = route + [number]
     place = :branch(number, outcomes[@nodes.questions[number].test])
   }
 
   (place, proof_only(route))
-}
-
-// Whether these outcomes lead from the root to a place, through just the questions on the route.
-spec fn Nodes.leads_to(
-  self,
-  outcomes: Map<Test, Outcome>,
-  route: [Int],
-  end: Place<Outcome>,
-) -> Bool {
-  (if end is :branch(above, _) { @questions.has(above) })
-    and @heads_for(:root, route, end)
-    and every number in route {
-      @test_of(number) is some(test)
-        and outcomes.get(test) is some(outcome)
-        and @heads_for(:branch(number, outcome), route, end)
-    }
-}
-
-spec fn Nodes.heads_for(self, place: Place<Outcome>, route: [Int], end: Place<Outcome>) -> Bool {
-  place == end or (@at(place) is some(:question(number)) and route.has(number))
 }
 
 // Removes an entry. If its question has only one branch left, that branch takes the question's
@@ -379,80 +259,29 @@ pub fn Tree.remove(edit self, id: Id) {
   claim every other: Id { other == id or @is_same_entry(other, old self) }
 
   leaf = @nodes.leaves.swap_remove(id) else return
-  prove (old @nodes).place_of(:leaf(id)) == leaf.place
-  prove (old @nodes).at(leaf.place) == :leaf(id)
+  prove (old @nodes).place_of(:leaf(id)) == leaf.place and (old @nodes).at(leaf.place) == :leaf(id)
   :branch(number, outcome) = leaf.place else {
     @nodes.root = none
     return
   }
 
   @nodes.questions[number].branches.swap_remove(outcome)
-  prove every other: Place<Outcome> {
-    @nodes.at(other) == if other == leaf.place { none } else { (old @nodes).at(other) }
-  }
-
-  prove every other: Node {
-    @nodes.place_of(other) == if other == :leaf(id) { none } else { (old @nodes).place_of(other) }
-  }
-
-  prove every other: Int { @nodes.test_of(other) == (old @nodes).test_of(other) }
-  prove every other: Id {
-    other == id or @nodes.route_of(other) == (old @nodes).route_of(other)
-  }
-
-  prove every other: Id {
-    every test: Test {
-      other == id or @nodes.outcome(other, test) == (old @nodes).outcome(other, test)
-    }
-  }
-
-  prove every other: Id {
-    if @nodes.leaves.has(other) {
-      (old @nodes).keeps_to_route(other) and @nodes.keeps_to_route(other)
-    }
-  }
+  prove @nodes.lacks_leaf(old @nodes, id, leaf.place)
+  proof routes_survive_removal(old @nodes, @nodes, id, leaf.place)
 
   question = @nodes.questions[number]
   if question.branches.size == 1 {
     place = question.place
     survivor = question.branches.value_at(0)
-    spec below: Place<Outcome> = :branch(number, question.branches.key_at(0))
-    prove @nodes.at(below) == survivor and @nodes.place_of(survivor) == below
-    prove every other: Outcome {
-      if @nodes.at(:branch(number, other)) is not none { below == :branch(number, other) }
-    }
-
-    prove @nodes.place_of(:question(number)) == place and @nodes.at(place) == :question(number)
     spec before = @nodes
+    spec below: Place<Outcome> = :branch(number, question.branches.key_at(0))
+    prove before.has_lone_branch(number, place, below, survivor)
+
     @nodes.questions.swap_remove(number)
-    prove every other: Place<Outcome> {
-      @nodes.at(other) == if other == below { none } else { before.at(other) }
-    }
-
-    prove every other: Node {
-      @nodes.place_of(other)
-        == if other == :question(number) { none } else { before.place_of(other) }
-    }
-
-    prove every other: Int {
-      other == number or @nodes.test_of(other) == before.test_of(other)
-    }
-
-    prove every other: Id { @nodes.route_of(other) == before.route_of(other) }
-    prove every other: Id {
-      every test: Test { @nodes.outcome(other, test) == before.outcome(other, test) }
-    }
-
+    prove @nodes.lacks_question(before, number, below)
     @nodes.hang(place, survivor)
-    prove every other: Id {
-      if before.leaves.has(other) and before.route_of(other).has(number) {
-        is_on_route(survivor, other, before.route_of(other))
-      }
-    }
-
-    prove every other: Id {
-      if before.leaves.has(other) { @nodes.keeps_to_route(other) }
-    }
+    prove @nodes.skips_question(before, number, place, below, survivor)
+    proof routes_survive_skip(before, @nodes, number, place, below, survivor)
   }
 }
 
@@ -500,13 +329,6 @@ fn Nodes.at(self, place: Place<Outcome>) -> Node? {
   }
 }
 
-spec fn Nodes.place_of(self, node: Node) -> Place<Outcome>? {
-  match node {
-    :leaf(id) => @leaves.get(id)?.place
-    :question(number) => @questions.get(number)?.place
-  }
-}
-
 fn Nodes.hang(edit self, place: Place<Outcome>, node: Node) {
   claim every other: Place<Outcome> {
     @at(other) == if other == place { some(node) } else { (old self).at(other) }
@@ -540,5 +362,55 @@ fn Nodes.hang(edit self, place: Place<Outcome>, node: Node) {
   match node {
     :leaf(id) => @leaves[id].place = place
     :question(number) => @questions[number].place = place
+  }
+}
+
+// The claims above are written in terms of these definitions, which are never compiled.
+
+// Whether an entry is in both trees with the same outcomes, or in neither.
+pub spec fn Tree.is_same_entry(self, id: Id, other: Tree<Test, Outcome>) -> Bool {
+  @has(id) == other.has(id) and every test: Test { @outcome(id, test) == other.outcome(id, test) }
+}
+
+// Whether none of these outcomes differs from one that's recorded for the entry.
+pub spec fn Tree.agrees(self, id: Id, outcomes: Map<Test, Outcome>) -> Bool {
+  every test, outcome in outcomes {
+    if @outcome(id, test) is some(recorded) { recorded == outcome }
+  }
+}
+
+spec fn Nodes.place_of(self, node: Node) -> Place<Outcome>? {
+  match node {
+    :leaf(id) => @leaves.get(id)?.place
+    :question(number) => @questions.get(number)?.place
+  }
+}
+
+// Whether an entry's outcomes take it from the root, and from each question on its route, to its
+// own leaf or to another question on its route.
+spec fn Nodes.keeps_to_route(self, id: Id) -> Bool {
+  route = @route_of(id)
+  is_on_route(@at(:root), id, route) and every number in route {
+    if @test_of(number) is some(test) {
+      @outcome(id, test) is some(outcome) and is_on_route(@at(:branch(number, outcome)), id, route)
+    }
+  }
+}
+
+spec fn Nodes.route_of(self, id: Id) -> [Int] {
+  if @leaves.get(id) is some(leaf) { leaf.route } else { [] }
+}
+
+spec fn Nodes.branch_count(self, number: Int) -> Int {
+  @questions.get(number)?.branches.size else 0
+}
+
+spec fn Nodes.test_of(self, number: Int) -> Test? { @questions.get(number)?.test }
+
+spec fn is_on_route(node: Node?, id: Id, route: [Int]) -> Bool {
+  match node {
+    none => false
+    some(:leaf(found)) => found == id
+    some(:question(number)) => route.has(number)
   }
 }
