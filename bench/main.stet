@@ -62,8 +62,15 @@ fn measure(title: Str, keys: [u64], bits: Int, separate: fn(u64, u64) -> Questio
   timed("reorganize", () => if not map.reorganize(cost) { panic("no cheaper tree was found") })
   Console.print("  total cost: {before} to {map.total_cost(cost)}")
   find_all(map, keys)
+  ids = map.ids()
+  timed("separate", () => {
+    for at in 1..ids.size {
+      if map.separator(ids[at - 1], ids[at]) is none { panic("two entries have no separator") }
+    }
+  })
+
   timed("remove", () => {
-    for id in map.ids() { _ = map.remove(id) }
+    for id in ids { _ = map.remove(id) }
   })
 
   if map.candidate(0, ask) is not none { panic("the tree isn't empty") }

@@ -73,6 +73,11 @@ fn main() {
   if shelf.reorganize(trial => trial.seconds) { Console.print("Quicker trials can do the job.") }
   print_shelf(shelf)
 
+  [red, gray, ..] = shelf.ids() else panic("there are four kinds")
+  if shelf.separator(red, gray) is some(trial) {
+    Console.print("To tell red from gray, try {trial.keys}.")
+  }
+
   if shelf.find(box[4].1, display, (a, b) => compare(a, b) is :same) is some(black) {
     _ = shelf.remove(black)
     Console.print("Without the black one, nobody has to divide by zero.")
