@@ -16,8 +16,8 @@ Id is Shown {
   fn text(self) -> Text { "#{@number}" }
 }
 
-pub fn Id.first() -> Id { Id { number: 0 } }
-pub fn Id.next(self) -> Id { Id { number: @number + 1 } }
+internal fn Id.first() -> Id { Id { number: 0 } }
+internal fn Id.next(self) -> Id { Id { number: @number + 1 } }
 
 pub type Cost = Int where it >= 0
 
@@ -134,6 +134,7 @@ pub fn Tree.walk<Test: Key + Copy + Owned, Outcome: Key + Copy + Owned, E>(
     }
 
     invariant every test, outcome in outcomes { answer(test) == outcome }
+    decreases @questions_below(place)
 
     match @nodes.at(place) {
       none => return Walk { candidate: none, outcomes }
@@ -154,6 +155,8 @@ pub fn Tree.path(self, id: Id) -> List<Test> {
   outcomes = @nodes.leaves[id].outcomes
   var tests = List<Test>(), place: Place<Outcome> = :root
   while @nodes.at(place) is some(:question(number)) {
+    decreases @questions_below(place)
+
     test = @nodes.questions[number].test
     tests.push(test)
     place = :branch(number, outcomes[test])
@@ -245,6 +248,8 @@ fn Tree.descend(self, outcomes: Map<Test, Outcome>) -> (Place<Outcome>, ProofOnl
   var place: Place<Outcome> = :root
   spec var route: [Int] = []
   while @nodes.at(place) is some(:question(number)) {
+    decreases @questions_below(place)
+
     spec route = route + [number]
     place = :branch(number, outcomes[@nodes.questions[number].test])
   }
