@@ -14,3 +14,12 @@
 5. The map never asks a question that all the entries below it answer alike.
 6. A reorganized tree is adopted only if it lowers the total cost of identifying all entries.
 7. No entry or recorded outcome is lost or changed, unless I remove that entry.
+
+## Other rules
+- An item whose outcome no entry has given is added as a new branch, without asking the judge.
+- An id is never given out twice by one map, and means nothing to another map.
+- A lookup or a match records nothing. Nor does a refused insertion, so trying again runs its tests again.
+- `find_or_insert` takes the item and the value, and drops them unless it adds them. Key a live connection by its address if it has to outlast a match.
+- A survey that fails keeps the outcomes that it got, and the next one runs only the rest.
+- Entries keep their outcomes for tests that have left the tree.
+- A test that costs nothing may stay in the tree though others could stand in for it, since dropping it wouldn't lower the total.
