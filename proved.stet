@@ -32,3 +32,37 @@ pub fn survey(edit map: Devices, test: Int) { map.survey(test, run) }
 pub fn reorganize(edit map: Devices, costs: Map<Int, Cost>) -> Bool {
   map.reorganize(test => costs.get(test) else 0)
 }
+
+// A map that started empty, after any calls that were all given the same `run`.
+pub type Shelf { map: Devices }
+  // Every recorded outcome is what that entry's key answers.
+  claim every id: Id {
+    if @map.key(id) is some(key) { @map.answers_as(id, key, run) }
+  }
+
+pub fn Shelf.new() -> Shelf { Shelf { map: Devices.new() } }
+
+pub fn Shelf.insert(
+  edit self,
+  item: Device,
+  value: Int,
+  verdicts: Map<Int, Verdict<Int>>,
+) -> Insertion {
+  insert(edit @map, item, value, verdicts)
+}
+
+pub fn Shelf.set_value(edit self, id: Id, new_value: Int) {
+  if edit @map.get(id) is some(value) { value = new_value }
+}
+
+pub fn Shelf.remove(edit self, id: Id) -> (Device, Int)? { remove(edit @map, id) }
+pub fn Shelf.record(edit self, id: Id, test: Int) -> Int? { record(edit @map, id, test) }
+pub fn Shelf.survey(edit self, test: Int) { survey(edit @map, test) }
+pub fn Shelf.reorganize(edit self, costs: Map<Int, Cost>) -> Bool { reorganize(edit @map, costs) }
+
+// A stored key always finds its own entry.
+pub fn Shelf.find_stored_key(self, id: Id) -> Id? {
+  claim succeeds and result == if @map.has(id) { some(id) } else { none }
+
+  @map.find(try @map.key(id), run, (item, key) => item.name == key.name)
+}

@@ -166,6 +166,11 @@ pub fn QuestionMap.find_or_insert<K, V, Test, Outcome, E>(
   // What's recorded for a new entry is what the item really answered, so it will be found again.
   claim if succeeds and result is :added(id) { @answers_as(id, old item, run) }
 
+  // And whatever is recorded for an older entry is what its own key answered.
+  claim every id: Id {
+    if (old self).has(id) { @gains_only_answers(id, old self, run) }
+  }
+
   // An item that answers as a stored entry did, and that the judge would confirm, isn't stored
   // twice.
   claim every id: Id {
@@ -216,7 +221,7 @@ pub fn QuestionMap.remove(edit self, id: Id) -> (K, V)? {
     identical(some(key), (old self).key(id)) and identical(some(value), (old self).get(id))
   }
 
-  claim every other: Id { other == id or @keeps(other, old self) }
+  claim every other: Id { other == id or @is_same_entry(other, old self) }
 
   Entry { key, value } = try @entries.swap_remove(id)
   @tree.remove(id)
@@ -231,9 +236,16 @@ pub fn QuestionMap.record<K, V, Test, Outcome, E>(
   test: Test,
   run: fn(K, Test) -> Outcome fails E,
 ) -> ignorable Outcome? fails E {
-  claim every each: Id { @keeps(each, old self) }
+  claim @keeps(id, old self) and @gains_only_answers(id, old self, run)
+  claim every other: Id { other == id or @is_same_entry(other, old self) }
+  claim every other: Test {
+    other == test or @outcome(id, other) == (old self).outcome(id, other)
+  }
+
   claim if succeeds {
     result == @outcome(id, test) and (result is not none) == @has(id)
+  } else {
+    identical(self, old self)
   }
 
   if @outcome(id, test) is none { @tree.record(id, test, run(try @key(id), test)) }
@@ -247,14 +259,20 @@ pub fn QuestionMap.survey<K, V, Test, Outcome, E>(
   test: Test,
   run: fn(K, Test) -> Outcome fails E,
 ) fails E {
-  claim every id: Id { @keeps(id, old self) }
+  claim every id: Id {
+    @keeps(id, old self) and @gains_only_answers(id, old self, run)
+  }
+
   claim every id: Id {
     if succeeds and @has(id) { @outcome(id, test) is not none }
   }
 
   ids = @ids()
   for done, id in ids {
-    invariant every each: Id { @keeps(each, old self) }
+    invariant every each: Id {
+      @keeps(each, old self) and @gains_only_answers(each, old self, run)
+    }
+
     invariant every each in ids[..done] { @outcome(each, test) is not none }
 
     @record(id, test, run)
@@ -275,7 +293,7 @@ pub fn QuestionMap.reorganize(edit self, cost_of: pure fn(Test) -> Cost) -> Bool
     identical(self, old self)
   }
 
-  claim every id: Id { @keeps(id, old self) }
+  claim every id: Id { @is_same_entry(id, old self) }
 
   proposed = @tree.regrown(planner.propose(@tree, cost_of))
   if proposed.total_cost(cost_of) >= @tree.total_cost(cost_of) { return false }
@@ -303,5 +321,28 @@ pub spec fn QuestionMap.answers_as<K, V, Test, Outcome, E>(
 pub spec fn QuestionMap.keeps(self, id: Id, before: QuestionMap<K, V, Test, Outcome>) -> Bool {
   identical(@key(id), before.key(id)) and identical(@get(id), before.get(id)) and every test: Test {
     if before.outcome(id, test) is some(recorded) { @outcome(id, test) == recorded }
+  }
+}
+
+// Whether an id has the same key, value and outcomes as before, and no more.
+pub spec fn QuestionMap.is_same_entry(
+  self,
+  id: Id,
+  before: QuestionMap<K, V, Test, Outcome>,
+) -> Bool {
+  @keeps(id, before) and every test: Test { @outcome(id, test) == before.outcome(id, test) }
+}
+
+// Whether each outcome that an entry didn't have before is what its key answers.
+pub spec fn QuestionMap.gains_only_answers<K, V, Test, Outcome, E>(
+  self,
+  id: Id,
+  before: QuestionMap<K, V, Test, Outcome>,
+  run: fn(K, Test) -> Outcome fails E,
+) -> Bool {
+  every test: Test {
+    if @outcome(id, test) is some(recorded) and before.outcome(id, test) is none {
+      @key(id) is some(key) and run(key, test) returns outcome and outcome == recorded
+    }
   }
 }
