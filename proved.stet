@@ -24,6 +24,7 @@ pub fn insert(
   map.find_or_insert(item, value, run, (_, key) => verdicts.get(key.name) else fail Broken {})
 }
 
+pub fn path(map: Devices, id: Id) -> List<Int>? { map.path(id) }
 pub fn separator(map: Devices, a: Id, b: Id) -> Int? { map.separator(a, b) }
 pub fn remove(edit map: Devices, id: Id) -> (Device, Int)? { map.remove(id) }
 pub fn record(edit map: Devices, id: Id, test: Int) -> Int? { map.record(id, test, run) }

@@ -81,7 +81,28 @@ pub fn QuestionMap.outcome(self, id: Id, test: Test) -> read Outcome? {
 
 // Lists the tests that identify an entry, in the order they're asked.
 pub fn QuestionMap.path(self, id: Id) -> List<Test>? {
-  if @has(id) { @tree.path(id) } else { none }
+  claim (result is not none) == @has(id)
+  claim if result is some(tests) { tests == @path_of(id) }
+
+  // Every other entry answered one of these tests differently.
+  claim every other: Id {
+    if result is some(tests) and @has(other) and other != id {
+      any test in tests { @tree.differ(id, other, test) }
+    }
+  }
+
+  // Each test rules out some entry that the earlier ones didn't.
+  claim if result is some(tests) {
+    every at, test in tests {
+      any other: Id {
+        @tree.are_alike(id, other, tests[..at]) and @tree.differ(id, other, test)
+      }
+    }
+  }
+
+  if not @has(id) { return none }
+  proof @tree.path_identifies(id)
+  @tree.path(id)
 }
 
 // Names a test that the two entries are recorded as answering differently. Returns none only if
@@ -302,6 +323,9 @@ pub fn QuestionMap.reorganize(edit self, cost_of: pure fn(Test) -> Cost) -> Bool
 }
 
 // The claims above are written in terms of these definitions, which are never compiled.
+
+// What `path` lists, or no tests if the entry isn't in the map.
+pub spec fn QuestionMap.path_of(self, id: Id) -> [Test] { @tree.path_of(id) }
 
 // Whether an item gives every outcome that's recorded for a stored entry.
 pub spec fn QuestionMap.answers_as<K, V, Test, Outcome, E>(

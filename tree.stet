@@ -3,7 +3,7 @@
 //
 // Questions refer to each other by number, so that nothing recurses, however deep the tree grows.
 
-part proofs/tree
+part proofs/paths, proofs/tree
 
 // Refers to an entry. A map never gives out the same id twice. Nothing ties an id to its map, so
 // use it only with the one that it came from.
@@ -49,7 +49,7 @@ type Nodes<Test: Key + Copy + Owned, Outcome: Key + Copy + Owned> {
 
 pub type Tree<Test: Key + Copy + Owned, Outcome: Key + Copy + Owned> {
   nodes: Nodes<Test, Outcome>,
-  next_question: Int,
+  next_question: Int where it >= 0,
 }
   // Each node hangs in one place, and knows which.
   claim every place: Place<Outcome> {
@@ -61,7 +61,7 @@ pub type Tree<Test: Key + Copy + Owned, Outcome: Key + Copy + Owned> {
   // Every question separates something, and is newer than the one above it, so there's no cycle.
   claim every number: Int {
     if @nodes.test_of(number) is not none {
-      @nodes.branch_count(number) >= 2 and number < @next_question
+      @nodes.branch_count(number) >= 2 and 0 <= number < @next_question
     }
   }
   claim every number: Int {
@@ -151,10 +151,13 @@ pub fn Tree.walk<Test: Key + Copy + Owned, Outcome: Key + Copy + Owned, E>(
 // Lists the tests that lead to an entry, from the root down.
 pub fn Tree.path(self, id: Id) -> List<Test> {
   require @has(id)
+  claim result == @path_of(id)
 
   outcomes = @nodes.leaves[id].outcomes
   var tests = List<Test>(), place: Place<Outcome> = :root
   while @nodes.at(place) is some(:question(number)) {
+    invariant tests == @tests_above(place)
+    invariant is_on_route(@nodes.at(place), id, @nodes.route_of(id))
     decreases @questions_below(place)
 
     test = @nodes.questions[number].test
@@ -382,6 +385,32 @@ pub spec fn Tree.agrees(self, id: Id, outcomes: Map<Test, Outcome>) -> Bool {
   every test, outcome in outcomes {
     if @outcome(id, test) is some(recorded) { recorded == outcome }
   }
+}
+
+// The tests of the questions above an entry, from the root down.
+pub spec fn Tree.path_of(self, id: Id) -> [Test] {
+  leaf = @nodes.leaves.get(id) else return []
+  @tests_above(leaf.place)
+}
+
+spec fn Tree.tests_above(self, place: Place<Outcome>) -> [Test] {
+  decreases @questions_above(place)
+
+  :branch(number, _) = place else return []
+  question = @nodes.questions.get(number) else return []
+  @tests_above(question.place) + [question.test]
+}
+
+// Whether two entries have the same recorded outcome for each of these tests.
+pub spec fn Tree.are_alike(self, a: Id, b: Id, tests: [Test]) -> Bool {
+  every test in tests {
+    @outcome(a, test) is not none and @outcome(a, test) == @outcome(b, test)
+  }
+}
+
+// Whether two entries have different recorded outcomes for a test.
+pub spec fn Tree.differ(self, a: Id, b: Id, test: Test) -> Bool {
+  @outcome(a, test) is some(first) and @outcome(b, test) is some(second) and first != second
 }
 
 spec fn Nodes.place_of(self, node: Node) -> Place<Outcome>? {

@@ -1,0 +1,157 @@
+// Derives what's true of every entry's path from the claims on a Tree, so that no change to the
+// tree has to prove it again.
+
+part of tree
+
+// An upper limit on the questions above a place, which falls with each step toward the root.
+spec fn Tree.questions_above(self, place: Place<Outcome>) -> Int {
+  if place is :branch(number, _) and @nodes.questions.has(number) { number + 1 } else { 0 }
+}
+
+// Whether an entry's recorded outcomes lead through a place.
+spec fn Tree.passes(self, id: Id, place: Place<Outcome>) -> Bool {
+  decreases @questions_above(place)
+
+  :branch(number, outcome) = place else return @has(id)
+  question = @nodes.questions.get(number) else return false
+  @outcome(id, question.test) == outcome and @passes(id, question.place)
+}
+
+proof fn Tree.passes_only_its_route(self, id: Id, place: Place<Outcome>) {
+  require @passes(id, place)
+  decreases @questions_above(place)
+  claim @has(id) and is_on_route(@nodes.at(place), id, @nodes.route_of(id))
+
+  if place is :branch(number, _) {
+    @passes_only_its_route(id, @nodes.questions[number].place)
+    prove @nodes.place_of(:question(number)) == @nodes.questions[number].place
+  }
+}
+
+// From any place that an entry passes, its outcomes lead on to its own leaf.
+proof fn Tree.reaches_its_leaf(self, id: Id, place: Place<Outcome>) {
+  require @passes(id, place)
+  decreases @questions_below(place)
+  claim @has(id) and @passes(id, @nodes.leaves[id].place)
+  claim @tests_above(place).is_prefix_of(@path_of(id))
+
+  @passes_only_its_route(id, place)
+  if @nodes.at(place) is some(:question(number)) {
+    below: Place<Outcome> =
+      :branch(number, @nodes.leaves[id].outcomes[@nodes.questions[number].test])
+    @reaches_its_leaf(id, below)
+  }
+}
+
+// The entries that pass a place are those that answer the tests above it alike.
+proof fn Tree.alike_entries_pass(self, a: Id, b: Id, place: Place<Outcome>) {
+  require @passes(a, place) and @has(b)
+  decreases @questions_above(place)
+  claim @passes(b, place) == @are_alike(a, b, @tests_above(place))
+
+  if place is :branch(number, _) { @alike_entries_pass(a, b, @nodes.questions[number].place) }
+}
+
+// One of the entries that pass a place, since every branch ends in a leaf.
+spec fn Tree.entry_below(self, place: Place<Outcome>) -> Id {
+  require @nodes.at(place) is not none
+  decreases @questions_below(place)
+  claim @has(result) and @passes(result, place)
+
+  match @nodes.at(place) else never {
+    :leaf(id) => {
+      @reaches_its_leaf(id, :root)
+      id
+    }
+    :question(number) => @entry_below(:branch(number, @nodes.questions[number].branches.key_at(0)))
+  }
+}
+
+// An entry that reaches a question too, and answers it differently.
+spec fn Tree.rival_at(self, id: Id, number: Int) -> Id {
+  require @nodes.questions.has(number) and @passes(id, @nodes.questions[number].place)
+  claim @has(result) and @passes(result, @nodes.questions[number].place)
+  claim @differ(id, result, @nodes.questions[number].test)
+
+  question = @nodes.questions[number]
+  @passes_only_its_route(id, question.place)
+  prove @nodes.place_of(:question(number)) == question.place and @nodes.branch_count(number) >= 2
+  first = question.branches.key_at(0)
+  other = if @outcome(id, question.test) == first { question.branches.key_at(1) } else { first }
+  @entry_below(:branch(number, other))
+}
+
+proof fn Tree.no_needless_test_above(self, id: Id, place: Place<Outcome>, at: Int) {
+  require @passes(id, place) and 0 <= at < @tests_above(place).size
+  decreases @questions_above(place)
+  claim any other: Id {
+    @are_alike(id, other, @tests_above(place)[..at]) and @differ(id, other, @tests_above(place)[at])
+  }
+
+  if place is :branch(number, _) {
+    above = @nodes.questions[number].place
+    prove @tests_above(place)[..at] == @tests_above(above)[..at]
+    if at < @tests_above(above).size {
+      @no_needless_test_above(id, above, at)
+    } else {
+      @alike_entries_pass(id, @rival_at(id, number), above)
+    }
+  }
+}
+
+// An entry that doesn't pass a place left the way there at some test.
+proof fn Tree.parts_from(self, id: Id, other: Id, place: Place<Outcome>) {
+  require @passes(id, place) and @has(other) and not @passes(other, place)
+  decreases @questions_above(place)
+  claim any test in @tests_above(place) { @differ(id, other, test) }
+
+  if place is :branch(number, _) {
+    above = @nodes.questions[number].place
+    if @passes(other, above) {
+      @passes_only_its_route(other, above)
+      prove @nodes.place_of(:question(number)) == above
+      prove @differ(id, other, @tests_above(place)[@tests_above(above).size])
+    } else {
+      @parts_from(id, other, above)
+    }
+  }
+}
+
+// A path tells its entry from every other, and has no needless test.
+pub proof fn Tree.path_identifies(self, id: Id) {
+  require @has(id)
+  claim every other: Id {
+    if @has(other) and other != id {
+      any test in @path_of(id) { @differ(id, other, test) }
+    }
+  }
+
+  claim every at, test in @path_of(id) {
+    any other: Id {
+      @are_alike(id, other, @path_of(id)[..at]) and @differ(id, other, test)
+    }
+  }
+
+  place = @nodes.leaves[id].place
+  @reaches_its_leaf(id, :root)
+  prove @nodes.place_of(:leaf(id)) == place
+  prove every other: Id {
+    if @has(other) and other != id {
+      any test in @path_of(id) { @differ(id, other, test) }
+    }
+  } by {
+    if @passes(other, place) {
+      @passes_only_its_route(other, place)
+    } else {
+      @parts_from(id, other, place)
+    }
+  }
+
+  prove every at, test in @path_of(id) {
+    any other: Id {
+      @are_alike(id, other, @path_of(id)[..at]) and @differ(id, other, test)
+    }
+  } by {
+    @no_needless_test_above(id, place, at)
+  }
+}
