@@ -126,8 +126,11 @@ pub fn QuestionMap.candidate<K, V, Test, Outcome, E>(
   run: fn(K, Test) -> Outcome fails E,
 ) -> Id? fails E {
   claim if succeeds and result is some(id) { @has(id) }
+
+  // An item is led to an entry exactly when it gives that entry's outcomes along its path.
+  claim every id: Id { (succeeds and result == id) == @fits_path(id, item, run) }
   claim every id: Id {
-    if succeeds and @answers_as(id, item, run) { result == id }
+    if @answers_as(id, item, run) { succeeds and result == id }
   }
 
   @walk(item, run).candidate
@@ -326,6 +329,18 @@ pub fn QuestionMap.reorganize(edit self, cost_of: pure fn(Test) -> Cost) -> Bool
 
 // What `path` lists, or no tests if the entry isn't in the map.
 pub spec fn QuestionMap.path_of(self, id: Id) -> [Test] { @tree.path_of(id) }
+
+// Whether an item gives a stored entry's outcome for each test on that entry's path.
+pub spec fn QuestionMap.fits_path<K, V, Test, Outcome, E>(
+  self,
+  id: Id,
+  item: K,
+  run: fn(K, Test) -> Outcome fails E,
+) -> Bool {
+  @has(id) and every test in @path_of(id) {
+    run(item, test) returns outcome and @outcome(id, test) == outcome
+  }
+}
 
 // Whether an item gives every outcome that's recorded for a stored entry.
 pub spec fn QuestionMap.answers_as<K, V, Test, Outcome, E>(

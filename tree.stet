@@ -121,8 +121,18 @@ pub fn Tree.walk<Test: Key + Copy + Owned, Outcome: Key + Copy + Owned, E>(
     }
   }
 
+  // It asked just the tests on the candidate's path, in order, and got that entry's outcomes.
+  claim if succeeds and result.candidate is some(id) {
+    result.outcomes.keys() == @path_of(id)
+      and every test, outcome in result.outcomes { @outcome(id, test) == outcome }
+  }
+
   claim if succeeds {
     every test, outcome in result.outcomes { answer(test) == outcome }
+  }
+
+  claim every id: Id {
+    if @fits_path(id, answer) { succeeds and result.candidate == id }
   }
 
   var outcomes = Map<Test, Outcome>(), place: Place<Outcome> = :root
@@ -133,8 +143,25 @@ pub fn Tree.walk<Test: Key + Copy + Owned, Outcome: Key + Copy + Owned, E>(
       }
     }
 
+    invariant outcomes.keys() == @tests_above(place)
+    invariant every id: Id {
+      if @passes(id, place) {
+        every test, outcome in outcomes { @outcome(id, test) == outcome }
+      }
+    }
+
+    invariant every id: Id {
+      if @fits_path(id, answer) { @passes(id, place) }
+    }
+
     invariant every test, outcome in outcomes { answer(test) == outcome }
     decreases @questions_below(place)
+
+    proof if @nodes.at(place) is some(:question(number)) {
+      @asks_a_new_test(place, number)
+    } else {
+      @walks_end_at_leaves(place)
+    }
 
     match @nodes.at(place) {
       none => return Walk { candidate: none, outcomes }
@@ -391,6 +418,17 @@ pub spec fn Tree.agrees(self, id: Id, outcomes: Map<Test, Outcome>) -> Bool {
 pub spec fn Tree.path_of(self, id: Id) -> [Test] {
   leaf = @nodes.leaves.get(id) else return []
   @tests_above(leaf.place)
+}
+
+// Whether these answers are an entry's recorded outcomes, for each test on its path.
+pub spec fn Tree.fits_path<Test: Key + Copy + Owned, Outcome: Key + Copy + Owned, E>(
+  self,
+  id: Id,
+  answer: fn(Test) -> Outcome fails E,
+) -> Bool {
+  @has(id) and every test in @path_of(id) {
+    answer(test) returns outcome and @outcome(id, test) == outcome
+  }
 }
 
 spec fn Tree.tests_above(self, place: Place<Outcome>) -> [Test] {

@@ -155,3 +155,37 @@ pub proof fn Tree.path_identifies(self, id: Id) {
     @no_needless_test_above(id, place, at)
   }
 }
+
+// An entry passes the place where its leaf hangs, and no other place that has no question.
+proof fn Tree.walks_end_at_leaves(self, place: Place<Outcome>) {
+  require @nodes.at(place) is not some(:question(_))
+  claim every id: Id { @passes(id, place) == (@nodes.at(place) == :leaf(id)) }
+  claim if @nodes.at(place) is some(:leaf(id)) { @tests_above(place) == @path_of(id) }
+
+  if @nodes.at(place) is some(:leaf(id)) { @reaches_its_leaf(id, :root) }
+  prove every id: Id {
+    if @passes(id, place) { @nodes.at(place) == :leaf(id) }
+  } by {
+    @passes_only_its_route(id, place)
+  }
+}
+
+// A question's test isn't asked above it, and is on the path of every entry that reaches it.
+proof fn Tree.asks_a_new_test(self, place: Place<Outcome>, number: Int) {
+  require @nodes.at(place) == :question(number)
+  claim not @tests_above(place).has(@nodes.questions[number].test)
+  claim every id: Id {
+    if @passes(id, place) { @path_of(id).has(@nodes.questions[number].test) }
+  }
+
+  test = @nodes.questions[number].test
+  first = @entry_below(place)
+  @alike_entries_pass(first, @rival_at(first, number), place)
+  prove every id: Id {
+    if @passes(id, place) { @path_of(id).has(test) }
+  } by {
+    @passes_only_its_route(id, place)
+    @reaches_its_leaf(id, :branch(number, @nodes.leaves[id].outcomes[test]))
+    prove @path_of(id)[@tests_above(place).size] == test
+  }
+}
