@@ -1,6 +1,7 @@
 // A function that takes a closure is only proved for the closures that something gives it. These
 // calls give it ones that can answer in any way, or fail. Users can't import this file.
 import ./questionmap { Cost, Id, Insertion, QuestionMap, Verdict }
+import ./tree
 
 // A device is a table of its outcomes, and fails the tests that aren't in it.
 pub data Device { name: Int, outcomes: Map<Int, Int> }
@@ -66,4 +67,38 @@ pub fn Shelf.find_stored_key(self, id: Id) -> Id? {
   claim succeeds and result == if @map.has(id) { some(id) } else { none }
 
   @map.find(try @map.key(id), run, (item, key) => item.name == key.name)
+}
+
+// A device that's only known by its name, and is tested through a port. The lab may wait, time out,
+// fail or change its answers. A claim that calls `run` can't cover that, so these name its calls.
+pub port Lab {
+  run(name: Int, test: Int) within 5s -> gave(Int) | broken
+}
+
+pub type Remote = QuestionMap<Int, Int, Int, Int>
+
+fn run_in_lab(name: Int, test: Int) -> Int {
+  :gave(outcome) = Lab.run(name, test) else fail Broken {}
+  outcome
+}
+
+pub fn remote_candidate(map: Remote, item: Int) -> Id? {
+  claim fails == run_in_lab failed _
+  claim before Lab.run(name, _) { name == item }
+
+  // No run goes round `ask`, so what `candidate` claims of that is true of the lab's own calls.
+  claim if succeeds { Lab.run.calls.size == tree.ask.calls.size }
+  claim every test: Int {
+    every outcome: Int {
+      not tree.ask<Int, Int>(test) returned outcome or Lab.run(item, test) returned :gave(outcome)
+    }
+  }
+
+  claim if succeeds and result is some(id) {
+    Lab.run.calls.size == map.path_of(id).size and every test in map.path_of(id) {
+      map.outcome(id, test) is some(outcome) and Lab.run(item, test) returned :gave(outcome)
+    }
+  }
+
+  map.candidate(item, run_in_lab)
 }

@@ -127,12 +127,20 @@ pub fn QuestionMap.candidate<K, V, Test, Outcome, E>(
 ) -> Id? fails E {
   claim if succeeds and result is some(id) { @has(id) }
 
+  // Reaching an entry takes one run of each test on its path, and no others.
+  claim if succeeds and result is some(id) {
+    tree.ask.calls.size == @path_of(id).size and every test in @path_of(id) {
+      @outcome(id, test) is some(outcome) and tree.ask<Test, Outcome>(test) returned outcome
+    }
+  }
+
   // An item is led to an entry exactly when it gives that entry's outcomes along its path.
   claim every id: Id { (succeeds and result == id) == @fits_path(id, item, run) }
   claim every id: Id {
     if @answers_as(id, item, run) { succeeds and result == id }
   }
 
+  proof @tree.paths_are_recorded()
   @walk(item, run).candidate
 }
 
@@ -218,6 +226,7 @@ pub fn QuestionMap.find_or_insert<K, V, Test, Outcome, E>(
     }
   }
 
+  proof @tree.paths_are_recorded()
   walk = @walk(item, run)
   var outcomes = walk.outcomes, separator: Test? = none
   if walk.candidate is some(rival) {
@@ -260,7 +269,8 @@ pub fn QuestionMap.record<K, V, Test, Outcome, E>(
   test: Test,
   run: fn(K, Test) -> Outcome fails E,
 ) -> ignorable Outcome? fails E {
-  claim @keeps(id, old self) and @gains_only_answers(id, old self, run)
+  claim @keeps(id, old self)
+  claim @gains_only_answers(id, old self, run)
   claim every other: Id { other == id or @is_same_entry(other, old self) }
   claim every other: Test {
     other == test or @outcome(id, other) == (old self).outcome(id, other)
@@ -283,9 +293,8 @@ pub fn QuestionMap.survey<K, V, Test, Outcome, E>(
   test: Test,
   run: fn(K, Test) -> Outcome fails E,
 ) fails E {
-  claim every id: Id {
-    @keeps(id, old self) and @gains_only_answers(id, old self, run)
-  }
+  claim every id: Id { @keeps(id, old self) }
+  claim every id: Id { @gains_only_answers(id, old self, run) }
 
   claim every id: Id {
     if succeeds and @has(id) { @outcome(id, test) is not none }
@@ -293,9 +302,8 @@ pub fn QuestionMap.survey<K, V, Test, Outcome, E>(
 
   ids = @ids()
   for done, id in ids {
-    invariant every each: Id {
-      @keeps(each, old self) and @gains_only_answers(each, old self, run)
-    }
+    invariant every each: Id { @keeps(each, old self) }
+    invariant every each: Id { @gains_only_answers(each, old self, run) }
 
     invariant every each in ids[..done] { @outcome(each, test) is not none }
 

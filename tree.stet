@@ -121,16 +121,16 @@ pub fn Tree.walk<Test: Key + Copy + Owned, Outcome: Key + Copy + Owned, E>(
     }
   }
 
-  // It asked just the tests on the candidate's path, in order, and got that entry's outcomes.
+  // It asked just the tests on the candidate's path, and got that entry's outcomes.
   claim if succeeds and result.candidate is some(id) {
-    result.outcomes.keys() == @path_of(id)
-      and every test, outcome in result.outcomes { @outcome(id, test) == outcome }
+    has_just(result.outcomes, @path_of(id)) and @has_recorded(id, result.outcomes)
   }
 
-  claim if succeeds {
-    every test, outcome in result.outcomes { answer(test) == outcome }
+  claim every test: Test {
+    if succeeds and result.outcomes.get(test) is some(outcome) { answer(test) returns outcome }
   }
 
+  claim if succeeds { were_asked(result.outcomes) }
   claim every id: Id {
     if @fits_path(id, answer) { succeeds and result.candidate == id }
   }
@@ -138,23 +138,15 @@ pub fn Tree.walk<Test: Key + Copy + Owned, Outcome: Key + Copy + Owned, E>(
   var outcomes = Map<Test, Outcome>(), place: Place<Outcome> = :root
   loop {
     invariant every id: Id {
-      if @has(id) and @agrees(id, outcomes) {
-        is_on_route(@nodes.at(place), id, @nodes.route_of(id))
-      }
-    }
-
-    invariant outcomes.keys() == @tests_above(place)
-    invariant every id: Id {
-      if @passes(id, place) {
-        every test, outcome in outcomes { @outcome(id, test) == outcome }
-      }
+      if @has(id) and @agrees(id, outcomes) { @passes(id, place) }
     }
 
     invariant every id: Id {
-      if @fits_path(id, answer) { @passes(id, place) }
+      if @passes(id, place) { @has_recorded(id, outcomes) }
     }
 
-    invariant every test, outcome in outcomes { answer(test) == outcome }
+    invariant has_just(outcomes, @tests_above(place))
+    invariant were_asked(outcomes)
     decreases @questions_below(place)
 
     proof if @nodes.at(place) is some(:question(number)) {
@@ -168,11 +160,23 @@ pub fn Tree.walk<Test: Key + Copy + Owned, Outcome: Key + Copy + Owned, E>(
       some(:leaf(id)) => return Walk { candidate: id, outcomes }
       some(:question(number)) => {
         test = @nodes.questions[number].test
-        if not outcomes.has(test) { outcomes[test] = answer(test) }
+        prove not outcomes.has(test)  // No path has a test twice.
+        outcomes[test] = ask(test, answer)
+        prove @tests_above(:branch(number, outcomes[test])) == @tests_above(place) + [test]
+        prove every id: Id {
+          @passes(id, :branch(number, outcomes[test]))
+            == (@passes(id, place) and @outcome(id, test) == outcomes[test])
+        }
+
         place = :branch(number, outcomes[test])
       }
     }
   }
+}
+
+// Claims can't count the calls of a closure, so a walk makes them all through this.
+pub fn ask<Test, Outcome, E>(test: Test, answer: fn(Test) -> Outcome fails E) -> Outcome fails E {
+  answer(test)
 }
 
 // Lists the tests that lead to an entry, from the root down.
@@ -407,10 +411,26 @@ pub spec fn Tree.is_same_entry(self, id: Id, other: Tree<Test, Outcome>) -> Bool
   @has(id) == other.has(id) and every test: Test { @outcome(id, test) == other.outcome(id, test) }
 }
 
-// Whether none of these outcomes differs from one that's recorded for the entry.
+// Whether none of these outcomes differs from the entry's, for a test on its path.
 pub spec fn Tree.agrees(self, id: Id, outcomes: Map<Test, Outcome>) -> Bool {
-  every test, outcome in outcomes {
-    if @outcome(id, test) is some(recorded) { recorded == outcome }
+  every test: Test {
+    if @path_of(id).has(test) and outcomes.has(test) { @outcome(id, test) == outcomes.get(test) }
+  }
+}
+
+// Whether all of these outcomes are recorded for the entry.
+pub spec fn Tree.has_recorded(self, id: Id, outcomes: Map<Test, Outcome>) -> Bool {
+  every test: Test {
+    if outcomes.has(test) { @outcome(id, test) == outcomes.get(test) }
+  }
+}
+
+// Whether each of these outcomes came from one call of `ask`, and there were no other calls.
+pub spec fn were_asked<Test: Key + Copy + Owned, Outcome: Key + Copy + Owned>(
+  outcomes: Map<Test, Outcome>,
+) -> Bool {
+  ask.calls.size == outcomes.size and every test: Test {
+    if outcomes.get(test) is some(outcome) { ask<Test, Outcome>(test) returned outcome }
   }
 }
 
@@ -449,6 +469,14 @@ pub spec fn Tree.are_alike(self, a: Id, b: Id, tests: [Test]) -> Bool {
 // Whether two entries have different recorded outcomes for a test.
 pub spec fn Tree.differ(self, a: Id, b: Id, test: Test) -> Bool {
   @outcome(a, test) is some(first) and @outcome(b, test) is some(second) and first != second
+}
+
+// Whether there's one outcome for each of these tests, and no others.
+pub spec fn has_just<Test: Key + Copy + Owned, Outcome: Key + Copy + Owned>(
+  outcomes: Map<Test, Outcome>,
+  tests: [Test],
+) -> Bool {
+  outcomes.size == tests.size and every test: Test { outcomes.has(test) == tests.has(test) }
 }
 
 spec fn Nodes.place_of(self, node: Node) -> Place<Outcome>? {

@@ -189,3 +189,12 @@ proof fn Tree.asks_a_new_test(self, place: Place<Outcome>, number: Int) {
     prove @path_of(id)[@tests_above(place).size] == test
   }
 }
+
+pub proof fn Tree.paths_are_recorded(self) {
+  claim every id: Id { @are_alike(id, id, @path_of(id)) } by {
+    if @has(id) {
+      @reaches_its_leaf(id, :root)
+      @alike_entries_pass(id, id, @nodes.leaves[id].place)
+    }
+  }
+}
