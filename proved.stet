@@ -31,6 +31,10 @@ pub fn remove(edit map: Devices, id: Id) -> (Device, Int)? { map.remove(id) }
 pub fn record(edit map: Devices, id: Id, test: Int) -> Int? { map.record(id, test, run) }
 pub fn survey(edit map: Devices, test: Int) { map.survey(test, run) }
 
+pub fn total_cost(map: Devices, costs: Map<Int, Cost>) -> i128 {
+  map.total_cost(test => costs.get(test) else 0)
+}
+
 pub fn reorganize(edit map: Devices, costs: Map<Int, Cost>) -> Bool {
   map.reorganize(test => costs.get(test) else 0)
 }

@@ -65,7 +65,12 @@ pub fn QuestionMap.size(self) -> Size { @entries.size }
 pub fn QuestionMap.has(self, id: Id) -> Bool { @entries.has(id) }
 
 // Lists the entries, oldest first.
-pub fn QuestionMap.ids(self) -> List<Id> { @tree.ids() }
+pub fn QuestionMap.ids(self) -> List<Id> {
+  claim every id: Id { result.has(id) == @has(id) }
+  claim every at in 1..result.size { result[at - 1] < result[at] }
+
+  @tree.ids()
+}
 
 pub fn QuestionMap.key(self, id: Id) -> read K? { (try @entries.get(id)).key }
 
@@ -313,6 +318,8 @@ pub fn QuestionMap.survey<K, V, Test, Outcome, E>(
 
 // Returns what it costs to identify every entry once. That can be too large for an Int.
 pub fn QuestionMap.total_cost(self, cost_of: pure fn(Test) -> Cost) -> i128 {
+  claim result == @cost_of_paths(cost_of)
+
   @tree.total_cost(cost_of)
 }
 
@@ -320,7 +327,7 @@ pub fn QuestionMap.total_cost(self, cost_of: pure fn(Test) -> Cost) -> i128 {
 // no tests, so it can only ask a test where every entry below has a recorded outcome for it.
 pub fn QuestionMap.reorganize(edit self, cost_of: pure fn(Test) -> Cost) -> Bool {
   claim if result {
-    @total_cost(cost_of) < (old self).total_cost(cost_of)
+    @cost_of_paths(cost_of) < (old self).cost_of_paths(cost_of)
   } else {
     identical(self, old self)
   }
@@ -337,6 +344,11 @@ pub fn QuestionMap.reorganize(edit self, cost_of: pure fn(Test) -> Cost) -> Bool
 
 // What `path` lists, or no tests if the entry isn't in the map.
 pub spec fn QuestionMap.path_of(self, id: Id) -> [Test] { @tree.path_of(id) }
+
+// What it costs to run the tests on every entry's path, which is what looking each one up runs.
+pub spec fn QuestionMap.cost_of_paths(self, cost_of: pure fn(Test) -> Cost) -> Int {
+  @ids().sum(id => @path_of(id).sum(test => cost_of(test)))
+}
 
 // Whether an item gives a stored entry's outcome for each test on that entry's path.
 pub spec fn QuestionMap.fits_path<K, V, Test, Outcome, E>(

@@ -93,7 +93,12 @@ pub fn Tree.new() -> Tree<Test, Outcome> {
 pub fn Tree.has(self, id: Id) -> Bool { @nodes.leaves.has(id) }
 
 // Lists the entries, oldest first.
-pub fn Tree.ids(self) -> List<Id> { @nodes.leaves.keys().sorted() }
+pub fn Tree.ids(self) -> List<Id> {
+  claim every id: Id { result.has(id) == @has(id) }
+  claim every at in 1..result.size { result[at - 1] < result[at] }
+
+  @nodes.leaves.keys().sorted()
+}
 
 pub fn Tree.outcomes(self, id: Id) -> read Map<Test, Outcome> {
   require @has(id)
@@ -200,11 +205,15 @@ pub fn Tree.path(self, id: Id) -> List<Test> {
 }
 
 pub fn Tree.total_cost(self, cost_of: pure fn(Test) -> Cost) -> i128 {
+  claim result == @cost_of_paths(cost_of)
+
   var total: i128 = 0
   for id, _ in @nodes.leaves {
     for test in @path(id) { total += cost_of(test) }
   }
 
+  prove total == @nodes.leaves.keys().sum(id => @cost_of_path(id, cost_of))
+  proof permutation_sum(@nodes.leaves.keys(), @ids(), id => @cost_of_path(id, cost_of))
   total
 }
 
@@ -449,6 +458,15 @@ pub spec fn Tree.fits_path<Test: Key + Copy + Owned, Outcome: Key + Copy + Owned
   @has(id) and every test in @path_of(id) {
     answer(test) returns outcome and @outcome(id, test) == outcome
   }
+}
+
+// What it costs to run the tests on every entry's path.
+pub spec fn Tree.cost_of_paths(self, cost_of: pure fn(Test) -> Cost) -> Int {
+  @ids().sum(id => @cost_of_path(id, cost_of))
+}
+
+pub spec fn Tree.cost_of_path(self, id: Id, cost_of: pure fn(Test) -> Cost) -> Int {
+  @path_of(id).sum(test => cost_of(test))
 }
 
 spec fn Tree.tests_above(self, place: Place<Outcome>) -> [Test] {
