@@ -77,6 +77,7 @@ pub fn Shelf.find_stored_key(self, id: Id) -> Id? {
 // fail or change its answers. A claim that calls `run` can't cover that, so these name its calls.
 pub port Lab {
   run(name: Int, test: Int) within 5s -> gave(Int) | broken
+  judge(item: Int, stored: Int) within 5s -> said(Verdict<Int>) | broken
 }
 
 pub type Remote = QuestionMap<Int, Int, Int, Int>
@@ -84,6 +85,11 @@ pub type Remote = QuestionMap<Int, Int, Int, Int>
 fn run_in_lab(name: Int, test: Int) -> Int {
   :gave(outcome) = Lab.run(name, test) else fail Broken {}
   outcome
+}
+
+fn judge_in_lab(item: Int, stored: Int) -> Verdict<Int> {
+  :said(verdict) = Lab.judge(item, stored) else fail Broken {}
+  verdict
 }
 
 pub fn remote_candidate(map: Remote, item: Int) -> Id? {
@@ -105,4 +111,37 @@ pub fn remote_candidate(map: Remote, item: Int) -> Id? {
   }
 
   map.candidate(item, run_in_lab)
+}
+
+pub fn remote_find(map: Remote, item: Int) -> Id? {
+  claim Lab.judge.calls.size <= 1
+  claim if succeeds and result is some(id) {
+    map.key(id) is some(key) and Lab.judge(item, key) returned :said(:same)
+  }
+
+  map.find(item, run_in_lab, (ours, theirs) => judge_in_lab(ours, theirs) is :same)
+}
+
+pub fn remote_insert(edit map: Remote, item: Int, value: Int) -> Insertion {
+  claim Lab.judge.calls.size <= 1
+  claim if run_in_lab failed _ or judge_in_lab failed _ { fails Broken }
+  claim if succeeds and result is :matched(id) {
+    map.key(id) is some(key) and Lab.judge(item, key) returned :said(:same)
+  }
+
+  claim if judge_in_lab returned :same { succeeds and result is :matched(_) }
+
+  // The judge is only asked about an entry whose outcomes the item gave, all along its path.
+  claim before Lab.judge(ours, theirs) {
+    ours == item and any id: Id {
+      (old map).key(id) == theirs and every test in (old map).path_of(id) {
+        (old map).outcome(id, test) is some(outcome) and tree.ask<Int, Int>(test) returned outcome
+      }
+    }
+  }
+
+  // If it isn't asked, and no test fails, the item is added.
+  claim if not Lab.judge called and not run_in_lab failed _ { succeeds and result is :added(_) }
+
+  map.find_or_insert(item, value, run_in_lab, judge_in_lab)
 }

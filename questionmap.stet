@@ -145,6 +145,11 @@ pub fn QuestionMap.candidate<K, V, Test, Outcome, E>(
     if @answers_as(id, item, run) { succeeds and result == id }
   }
 
+  // So one that leaves every path, by an outcome that no entry there gave, has no candidate.
+  claim if succeeds {
+    (result is none) == every id: Id { not @fits_path(id, item, run) }
+  }
+
   proof @tree.paths_are_recorded()
   @walk(item, run).candidate
 }
@@ -217,6 +222,14 @@ pub fn QuestionMap.find_or_insert<K, V, Test, Outcome, E>(
       if succeeds { result == :matched(id) }
     }
   }
+
+  // A match is only ever with the entry that the item was led to, once the judge has confirmed it.
+  claim if succeeds and result is :matched(id) {
+    @fits_path(id, old item, run) and @key(id) is some(key) and judge(old item, key) returns :same
+  }
+
+  // An item that has no candidate is added, whatever the judge would say.
+  claim if (old self).candidate(old item, run) returns none { succeeds and result is :added(_) }
 
   // A supplied test is refused exactly when it gives both the same outcome.
   claim if (old self).candidate(old item, run) returns some(rival)
