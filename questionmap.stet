@@ -244,6 +244,15 @@ pub fn QuestionMap.find_or_insert<K, V, Test, Outcome, E>(
     }
   }
 
+  // If it isn't refused, it becomes the last question for both.
+  claim if succeeds
+      and result is :added(id)
+      and (old self).candidate(old item, run) returns some(rival)
+      and (old self).key(rival) is some(key)
+      and judge(old item, key) returns :separated_by(test) {
+    @path_of(id) == (old self).path_of(rival) + [test] and @path_of(rival) == @path_of(id)
+  }
+
   proof @tree.paths_are_recorded()
   walk = @walk(item, run)
   var outcomes = walk.outcomes, separator: Test? = none
@@ -253,6 +262,7 @@ pub fn QuestionMap.find_or_insert<K, V, Test, Outcome, E>(
     theirs = @outcome(rival, test) else run(@entries[rival].key, test)
     if ours == theirs { fail NotSeparating { entry: rival, test, outcome: theirs } }
     if @outcome(rival, test) is none { @tree.record(rival, test, theirs) }
+    prove @tree.agrees(rival, outcomes)
     separator = test
   }
 
@@ -289,6 +299,7 @@ pub fn QuestionMap.record<K, V, Test, Outcome, E>(
 ) -> ignorable Outcome? fails E {
   claim @keeps(id, old self)
   claim @gains_only_answers(id, old self, run)
+  claim every each: Id { @path_of(each) == (old self).path_of(each) }
   claim every other: Id { other == id or @is_same_entry(other, old self) }
   claim every other: Test {
     other == test or @outcome(id, other) == (old self).outcome(id, other)
@@ -313,6 +324,7 @@ pub fn QuestionMap.survey<K, V, Test, Outcome, E>(
 ) fails E {
   claim every id: Id { @keeps(id, old self) }
   claim every id: Id { @gains_only_answers(id, old self, run) }
+  claim every id: Id { @path_of(id) == (old self).path_of(id) }
 
   claim every id: Id {
     if succeeds and @has(id) { @outcome(id, test) is not none }
@@ -321,6 +333,7 @@ pub fn QuestionMap.survey<K, V, Test, Outcome, E>(
   ids = @ids()
   for done, id in ids {
     invariant every each: Id { @keeps(each, old self) }
+    invariant every each: Id { @path_of(each) == (old self).path_of(each) }
     invariant every each: Id { @gains_only_answers(each, old self, run) }
 
     invariant every each in ids[..done] { @outcome(each, test) is not none }

@@ -244,6 +244,11 @@ pub fn Tree.add(edit self, id: Id, take outcomes: Map<Test, Outcome>, separator:
   require not @has(id)
   claim @has(id) and every test: Test { @outcome(id, test) == (old outcomes).get(test) }
   claim every other: Id { other == id or @is_same_entry(other, old self) }
+  claim every rival: Id {
+    if (old self).has(rival) and (old self).agrees(rival, old outcomes) {
+      separator is some(test) and @extends_path(old self, rival, test, id)
+    }
+  }
 
   (place, route) = @descend(outcomes)
   match @nodes.at(place) {
@@ -264,6 +269,7 @@ fn Tree.add_beside(edit self, rival: Id, test: Test, id: Id, take leaf: Leaf<Tes
   proved require @nodes.leads_to(leaf.outcomes, leaf.route, leaf.place)
   claim @has(id) and every each: Test { @outcome(id, each) == (old leaf).outcomes.get(each) }
   claim every other: Id { other == id or @is_same_entry(other, old self) }
+  claim @extends_path(old self, rival, test, id)
 
   number = @next_question
   ours: Place<Outcome> = :branch(number, leaf.outcomes[test])
@@ -281,22 +287,32 @@ fn Tree.add_beside(edit self, rival: Id, test: Test, id: Id, take leaf: Leaf<Tes
   prove (old @nodes).place_of(:leaf(rival)) == place
   prove @nodes.has_new_fork(old @nodes, number, test, rival, theirs, id, ours, old leaf)
   proof routes_survive_fork(old @nodes, @nodes, number, test, rival, theirs, id, ours, old leaf)
+  proof @fork_extends_path(old self, number, test, rival, theirs, id, ours, old leaf)
 }
 
 // Returns the place that these outcomes lead to, which is empty or holds a leaf.
 fn Tree.descend(self, outcomes: Map<Test, Outcome>) -> (Place<Outcome>, ProofOnly<List<Int>>) {
   claim @nodes.leads_to(outcomes, result.1, result.0)
   claim @nodes.at(result.0) is not some(:question(_))
+  claim every id: Id {
+    if @has(id) and @agrees(id, outcomes) { @nodes.at(result.0) == :leaf(id) }
+  }
 
   var place: Place<Outcome> = :root
   spec var route: [Int] = []
   while @nodes.at(place) is some(:question(number)) {
+    invariant every id: Id {
+      if @has(id) and @agrees(id, outcomes) { @passes(id, place) }
+    }
+
     decreases @questions_below(place)
 
+    proof @asks_a_new_test(place, number)
     spec route = route + [number]
     place = :branch(number, outcomes[@nodes.questions[number].test])
   }
 
+  proof @walks_end_at_leaves(place)
   (place, proof_only(route))
 }
 
@@ -342,8 +358,15 @@ pub fn Tree.record(edit self, id: Id, take test: Test, take outcome: Outcome) {
   }
 
   claim every other: Id { other == id or @is_same_entry(other, old self) }
+  claim every each: Id { @path_of(each) == (old self).path_of(each) }
 
   @nodes.leaves[id].outcomes[test] = outcome
+  prove every each: Id { @path_of(each) == (old self).path_of(each) } by {
+    if @has(each) {
+      prove @nodes.at(@nodes.leaves[each].place) == :leaf(each)
+      @has_same_tests_above(old self, @nodes.leaves[each].place)
+    }
+  }
 }
 
 // Grows a second tree from the same entries and outcomes, by the given additions.
@@ -458,6 +481,17 @@ pub spec fn Tree.fits_path<Test: Key + Copy + Owned, Outcome: Key + Copy + Owned
   @has(id) and every test in @path_of(id) {
     answer(test) returns outcome and @outcome(id, test) == outcome
   }
+}
+
+// Whether a rival and a new entry both have the rival's earlier path, and then this test.
+pub spec fn Tree.extends_path(
+  self,
+  before: Tree<Test, Outcome>,
+  rival: Id,
+  test: Test,
+  id: Id,
+) -> Bool {
+  @path_of(rival) == before.path_of(rival) + [test] and @path_of(id) == @path_of(rival)
 }
 
 // What it costs to run the tests on every entry's path.

@@ -198,3 +198,47 @@ pub proof fn Tree.paths_are_recorded(self) {
     }
   }
 }
+
+// A change that moves no question leaves the tests above each place as they were.
+proof fn Tree.has_same_tests_above(self, before: Tree<Test, Outcome>, place: Place<Outcome>) {
+  require if place is :branch(number, _) { before.nodes.questions.has(number) }
+  require every number: Int {
+    if before.nodes.questions.has(number) {
+      @nodes.test_of(number) == before.nodes.test_of(number)
+        and @nodes.place_of(:question(number)) == before.nodes.place_of(:question(number))
+    }
+  }
+
+  decreases before.questions_above(place)
+  claim @tests_above(place) == before.tests_above(place)
+
+  if place is :branch(number, _) {
+    prove before.nodes.at(before.nodes.questions[number].place) == :question(number)
+    @has_same_tests_above(before, before.nodes.questions[number].place)
+  }
+}
+
+proof fn Tree.fork_extends_path(
+  self,
+  before: Tree<Test, Outcome>,
+  number: Int,
+  test: Test,
+  rival: Id,
+  theirs: Place<Outcome>,
+  id: Id,
+  ours: Place<Outcome>,
+  leaf: Leaf<Test, Outcome>,
+) {
+  require @nodes.has_new_fork(before.nodes, number, test, rival, theirs, id, ours, leaf)
+  require before.nodes.at(leaf.place) == :leaf(rival)
+    and before.nodes.test_of(number) is none
+    and id != rival
+  require theirs is :branch(above, _) and above == number
+  require ours is :branch(above, _) and above == number
+  claim @extends_path(before, rival, test, id)
+
+  @has_same_tests_above(before, leaf.place)
+  prove before.nodes.place_of(:leaf(rival)) == leaf.place
+  prove @nodes.place_of(:question(number)) == leaf.place and @nodes.test_of(number) == test
+  prove @nodes.place_of(:leaf(rival)) == theirs and @nodes.place_of(:leaf(id)) == ours
+}
