@@ -145,3 +145,24 @@ pub fn remote_insert(edit map: Remote, item: Int, value: Int) -> Insertion {
 
   map.find_or_insert(item, value, run_in_lab, judge_in_lab)
 }
+
+pub fn remote_record(edit map: Remote, id: Id, test: Int) -> Int? {
+  spec is_wanted = (old map).has(id) and (old map).outcome(id, test) is none
+
+  claim Lab.run.calls.size == if is_wanted { 1 } else { 0 }
+  claim fails == run_in_lab failed _
+  claim if succeeds and is_wanted {
+    map.key(id) is some(key)
+      and map.outcome(id, test) is some(outcome)
+      and Lab.run(key, test) returned :gave(outcome)
+  }
+
+  map.record(id, test, run_in_lab)
+}
+
+pub fn remote_survey(edit map: Remote, test: Int) {
+  claim fails == run_in_lab failed _
+  claim before Lab.run(_, asked) { asked == test }
+
+  map.survey(test, run_in_lab)
+}
