@@ -51,8 +51,14 @@ pub type QuestionMap<K: Owned, V: Owned, Test: Key + Copy + Owned, Outcome: Key 
   next_id: Id,
 }
   claim every id: Id { @entries.has(id) == @tree.has(id) }
+  // No id is given out twice: an insertion's is a new one, and no call forgets an old one.
   claim every id: Id {
-    if @entries.has(id) { id < @next_id }
+    if @entries.has(id) { @has_given_out(id) }
+  }
+  claim every pub method except [get] {
+    every id: Id {
+      if (old self).has_given_out(id) { @has_given_out(id) }
+    }
   }
 
 pub fn QuestionMap.new() -> QuestionMap<K, V, Test, Outcome> {
@@ -61,7 +67,14 @@ pub fn QuestionMap.new() -> QuestionMap<K, V, Test, Outcome> {
   QuestionMap { entries: Map(), tree: Tree.new(), next_id: Id.first() }
 }
 
-pub fn QuestionMap.size(self) -> Size { @entries.size }
+pub fn QuestionMap.size(self) -> Size {
+  claim result == @ids().size
+
+  proof pigeonhole(@entries.keys(), id => id, @ids())
+  proof pigeonhole(@ids(), id => id, @entries.keys())
+  @entries.size
+}
+
 pub fn QuestionMap.has(self, id: Id) -> Bool { @entries.has(id) }
 
 // Lists the entries, oldest first.
@@ -199,7 +212,8 @@ pub fn QuestionMap.find_or_insert<K, V, Test, Outcome, E>(
 ) -> Insertion fails E | NotSeparating<Test, Outcome> {
   claim if fails or result is :matched(_) { identical(self, old self) }
   claim if succeeds and result is :added(id) {
-    not (old self).has(id)
+    not (old self).has_given_out(id)
+      and not (old self).has(id)
       and identical(@key(id), some(old item))
       and identical(@get(id), some(old value))
       and every other: Id { other == id or @keeps(other, old self) }
@@ -266,7 +280,6 @@ pub fn QuestionMap.find_or_insert<K, V, Test, Outcome, E>(
     separator = test
   }
 
-  prove every test, outcome in outcomes { run(item, test) returns given and given == outcome }
   id = @next_id
   @next_id = id.next()
   @tree.add(id, outcomes, separator)
@@ -278,6 +291,7 @@ pub fn QuestionMap.find_or_insert<K, V, Test, Outcome, E>(
 // dropped from the tree, though the other entries keep their outcomes for it.
 pub fn QuestionMap.remove(edit self, id: Id) -> (K, V)? {
   claim (result is not none) == (old self).has(id) and not @has(id)
+  claim if result is none { identical(self, old self) }
   claim if result is some((key, value)) {
     identical(some(key), (old self).key(id)) and identical(some(value), (old self).get(id))
   }
@@ -367,6 +381,9 @@ pub fn QuestionMap.reorganize(edit self, cost_of: pure fn(Test) -> Cost) -> Bool
 }
 
 // The claims above are written in terms of these definitions, which are never compiled.
+
+// Whether an id is an entry's, or was before that entry was removed.
+pub spec fn QuestionMap.has_given_out(self, id: Id) -> Bool { id < @next_id }
 
 // What `path` lists, or no tests if the entry isn't in the map.
 pub spec fn QuestionMap.path_of(self, id: Id) -> [Test] { @tree.path_of(id) }
