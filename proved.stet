@@ -93,6 +93,7 @@ fn judge_in_lab(item: Int, stored: Int) -> Verdict<Int> {
 }
 
 pub fn remote_candidate(map: Remote, item: Int) -> Id? {
+  claim never panics
   claim fails == run_in_lab failed _
   claim before Lab.run(name, _) { name == item }
 
@@ -114,6 +115,7 @@ pub fn remote_candidate(map: Remote, item: Int) -> Id? {
 }
 
 pub fn remote_find(map: Remote, item: Int) -> Id? {
+  claim never panics
   claim Lab.judge.calls.size <= 1
   claim if succeeds and result is some(id) {
     map.key(id) is some(key) and Lab.judge(item, key) returned :said(:same)
@@ -149,6 +151,7 @@ pub fn remote_insert(edit map: Remote, item: Int, value: Int) -> Insertion {
 pub fn remote_record(edit map: Remote, id: Id, test: Int) -> Int? {
   spec is_wanted = (old map).has(id) and (old map).outcome(id, test) is none
 
+  claim never panics
   claim Lab.run.calls.size == if is_wanted { 1 } else { 0 }
   claim fails == run_in_lab failed _
   claim if succeeds and is_wanted {
@@ -161,6 +164,7 @@ pub fn remote_record(edit map: Remote, id: Id, test: Int) -> Int? {
 }
 
 pub fn remote_survey(edit map: Remote, test: Int) {
+  claim never panics
   claim fails == run_in_lab failed _
   claim before Lab.run(_, asked) { asked == test }
 

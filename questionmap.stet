@@ -99,6 +99,8 @@ pub fn QuestionMap.outcome(self, id: Id, test: Test) -> read Outcome? {
 
 // Lists the tests that identify an entry, in the order they're asked.
 pub fn QuestionMap.path(self, id: Id) -> List<Test>? {
+  claim never panics
+  claim terminates
   claim (result is not none) == @has(id)
   claim if result is some(tests) { tests == @path_of(id) }
 
@@ -290,6 +292,7 @@ pub fn QuestionMap.find_or_insert<K, V, Test, Outcome, E>(
 // Removes an entry, and returns its key and value. A test that's left with nothing to separate is
 // dropped from the tree, though the other entries keep their outcomes for it.
 pub fn QuestionMap.remove(edit self, id: Id) -> (K, V)? {
+  claim never panics
   claim (result is not none) == (old self).has(id) and not @has(id)
   claim if result is none { identical(self, old self) }
   claim if result is some((key, value)) {
