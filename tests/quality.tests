@@ -44,9 +44,31 @@ fn random_map(edit rng: random.Rng, count: Int) -> Devices {
   map
 }
 
-// Reorganizes a random map, and returns its total cost and the lowest possible one.
-fn totals(edit rng: random.Rng, count: Int) -> (Int, Int) {
-  var map = random_map(edit rng, count)
+// A map that has been in use: some entries were removed, and each test is on record for only some.
+fn worn_map(edit rng: random.Rng, count: Int) -> Devices {
+  widths = List.filled_by(test_count, _ => 2 + rng.below(3))
+  var map = Devices.new()
+  for _ in 0..count + count / 2 {
+    first = rng.below(test_count)
+    _ = map.find_or_insert(widths.map(width => rng.below(width)), (), answer, (a, b) => {
+      tests = List.filled_by(test_count, at => (first + at) % test_count)
+      :separated_by(tests.first_where(at => a[at] != b[at]) else return :same)
+    })
+  }
+
+  while map.size() > count { _ = map.remove(map.ids()[rng.below(map.size())]) }
+  for test in 0..test_count {
+    percent = [0, 70, 90, 100][rng.below(4)]
+    for id in map.ids() {
+      if rng.below(100) < percent { map.record(id, test, answer) }
+    }
+  }
+
+  map
+}
+
+// Reorganizes a map for random costs, and returns its total cost and the lowest possible one.
+fn totals(take map: Devices, edit rng: random.Rng) -> (Int, Int) {
   costs = List.filled_by(test_count, _ => Cost(rng.below(20)))
   records = map.ids().map(id => List.filled_by(test_count, test => copy map.outcome(id, test)))
   _ = map.reorganize(test => costs[test])
@@ -56,18 +78,45 @@ fn totals(edit rng: random.Rng, count: Int) -> (Int, Int) {
 test "a map of up to twelve entries gets the cheapest tree" {
   var rng = random.new(1)
   for round in 0..300 {
-    (total, lowest) = totals(edit rng, 12 - round % 6)
+    (total, lowest) = totals(random_map(edit rng, 12 - round % 6), edit rng)
     expect total == lowest
   }
 }
 
-test "a larger map gets a tree that's close to the cheapest" {
+test "so does one that has had removals, and has partly recorded tests" (seed: u32) {
+  var rng = random.new(seed)
+  (total, lowest) = totals(worn_map(edit rng, 12 - Int(seed % 4)), edit rng)
+  expect total == lowest
+}
+
+// The search has no bound beyond twelve entries. The tests below are on fixed maps, to catch a
+// change that makes it worse.
+
+test "these larger maps get a tree that's close to the cheapest" {
   var rng = random.new(2), cheapest_count = 0
   for _ in 0..100 {
-    (total, lowest) = totals(edit rng, 50)
+    (total, lowest) = totals(random_map(edit rng, 50), edit rng)
     expect lowest <= total and total * 10 <= lowest * 11
     if total == lowest { cheapest_count += 1 }
   }
 
   expect cheapest_count >= 70
+}
+
+test "most larger maps that have been in use get the cheapest tree" {
+  var rng = random.new(3), cheapest_count = 0
+  for round in 0..200 {
+    (total, lowest) = totals(worn_map(edit rng, 13 + round % 12), edit rng)
+    expect lowest <= total
+    if total == lowest { cheapest_count += 1 }
+  }
+
+  expect cheapest_count >= 190
+}
+
+// README.md quotes this map, which was the worst of seeds 0 to 19,999.
+test "the worst map that's known gets a tree that's about 20% over" {
+  var rng = random.new(14_990)
+  (total, lowest) = totals(worn_map(edit rng, 15), edit rng)
+  expect lowest == 354 and total <= 425
 }
