@@ -349,9 +349,7 @@ pub fn QuestionMap.survey<K, V, Test, Outcome, E>(
 
   ids = @ids()
   for done, id in ids {
-    invariant every each: Id { @keeps(each, old self) }
     invariant every each: Id { @path_of(each) == (old self).path_of(each) }
-    invariant every each: Id { @gains_only_answers(each, old self, run) }
 
     invariant every each in ids[..done] { @outcome(each, test) is not none }
 

@@ -312,7 +312,6 @@ fn Tree.descend(self, outcomes: Map<Test, Outcome>) -> (Place<Outcome>, ProofOnl
     place = :branch(number, outcomes[@nodes.questions[number].test])
   }
 
-  proof @walks_end_at_leaves(place)
   (place, proof_only(route))
 }
 
@@ -361,12 +360,6 @@ pub fn Tree.record(edit self, id: Id, take test: Test, take outcome: Outcome) {
   claim every each: Id { @path_of(each) == (old self).path_of(each) }
 
   @nodes.leaves[id].outcomes[test] = outcome
-  prove every each: Id { @path_of(each) == (old self).path_of(each) } by {
-    if @has(each) {
-      prove @nodes.at(@nodes.leaves[each].place) == :leaf(each)
-      @has_same_tests_above(old self, @nodes.leaves[each].place)
-    }
-  }
 }
 
 // Grows a second tree from the same entries and outcomes, by the given additions.

@@ -22,10 +22,7 @@ proof fn Tree.passes_only_its_route(self, id: Id, place: Place<Outcome>) {
   decreases @questions_above(place)
   claim @has(id) and is_on_route(@nodes.at(place), id, @nodes.route_of(id))
 
-  if place is :branch(number, _) {
-    @passes_only_its_route(id, @nodes.questions[number].place)
-    prove @nodes.place_of(:question(number)) == @nodes.questions[number].place
-  }
+  if place is :branch(number, _) { @passes_only_its_route(id, @nodes.questions[number].place) }
 }
 
 // From any place that an entry passes, its outcomes lead on to its own leaf.
@@ -90,7 +87,6 @@ proof fn Tree.no_needless_test_above(self, id: Id, place: Place<Outcome>, at: In
 
   if place is :branch(number, _) {
     above = @nodes.questions[number].place
-    prove @tests_above(place)[..at] == @tests_above(above)[..at]
     if at < @tests_above(above).size {
       @no_needless_test_above(id, above, at)
     } else {
@@ -109,8 +105,6 @@ proof fn Tree.parts_from(self, id: Id, other: Id, place: Place<Outcome>) {
     above = @nodes.questions[number].place
     if @passes(other, above) {
       @passes_only_its_route(other, above)
-      prove @nodes.place_of(:question(number)) == above
-      prove @differ(id, other, @tests_above(place)[@tests_above(above).size])
     } else {
       @parts_from(id, other, above)
     }
@@ -186,7 +180,6 @@ proof fn Tree.asks_a_new_test(self, place: Place<Outcome>, number: Int) {
   } by {
     @passes_only_its_route(id, place)
     @reaches_its_leaf(id, :branch(number, @nodes.leaves[id].outcomes[test]))
-    prove @path_of(id)[@tests_above(place).size] == test
   }
 }
 
@@ -213,7 +206,6 @@ proof fn Tree.has_same_tests_above(self, before: Tree<Test, Outcome>, place: Pla
   claim @tests_above(place) == before.tests_above(place)
 
   if place is :branch(number, _) {
-    prove before.nodes.at(before.nodes.questions[number].place) == :question(number)
     @has_same_tests_above(before, before.nodes.questions[number].place)
   }
 }
@@ -238,7 +230,5 @@ proof fn Tree.fork_extends_path(
   claim @extends_path(before, rival, test, id)
 
   @has_same_tests_above(before, leaf.place)
-  prove before.nodes.place_of(:leaf(rival)) == leaf.place
-  prove @nodes.place_of(:question(number)) == leaf.place and @nodes.test_of(number) == test
   prove @nodes.place_of(:leaf(rival)) == theirs and @nodes.place_of(:leaf(id)) == ours
 }
