@@ -1,5 +1,5 @@
 // Runs tests and judges through a port that takes time, and that can be cut short or lose calls.
-import questionmap { Id, Insertion, QuestionMap, Verdict }
+import questionmap { Id, Insertion, NotSeparating, QuestionMap, Verdict }
 import sim
 import tasks
 
@@ -110,6 +110,14 @@ test "an insertion that's cut short in any of its four waits changes nothing, an
 
   _ = insert(edit map, 2)
   expect snapshot(map) == snapshot(map_of([0, 1, 2]))
+}
+
+test "a test that gives both the same outcome is refused after the waits, and changes nothing" {
+  before = map_of([0, 1])
+  var map = copy before
+  Rack.compare.answer_next(:said(:separated_by(2)))
+  expect insert(edit map, 2) fails NotSeparating { test: 2, outcome: 0, .. }
+  expect snapshot(map) == snapshot(before)
 }
 
 test "a lookup that's cut short fails, and doesn't say that the item is absent" {
