@@ -46,7 +46,7 @@ It prints `They differ at 50.` and `That's lenient again.` demo/main.stet goes o
 
 ## Calls
 
-A `QuestionMap<K, V, Test, Outcome>` can own any keys and values. Tests and outcomes are data that can be hashed and copied. `run(key, test)` and `judge(item, stored_key)` may wait, use ports and fail, and their failures reach you. **The same key and test must always give the same outcome.**
+A `QuestionMap<K, V, Test, Outcome>` can own any keys and values. Tests and outcomes are data that can be hashed and copied. `run(key, test)` and `judge(item, stored_key)` may wait, use ports and fail, and their failures reach you. **The same key and test must always give the same outcome.** So `run` has to fail if its wait times out or is canceled, since whatever it returns counts as the key's outcome.
 
 | Call | What it does |
 |-|-|
@@ -67,16 +67,35 @@ A lookup runs one test for each level of the tree, and the tree is only as balan
 
 ## What's proved
 
+**The tree**
 - Any two stored entries have a recorded test with different outcomes, and `separator` always names one.
-- An item that gives a stored entry's recorded outcomes is led to that entry and no other, and isn't stored twice if the judge confirms it. A new entry's recorded outcomes are the ones that its item gave.
-- A supplied test is refused exactly when it gives both the same outcome.
-- An insertion that matches or fails changes nothing.
-- Every question in the tree has at least two branches, after removals too.
-- `reorganize` either lowers `total_cost` or changes nothing.
-- No call loses or changes another entry's key, value or recorded outcomes.
+- An entry's `path` tells it from every other entry, and each test on it rules out some entry that the earlier ones didn't. That holds after removals too.
+- A `candidate` call that reaches an entry has run each test on that entry's path once, and no others.
+- `total_cost` is the sum of the costs on every entry's path, so it's what those lookups spend. `reorganize` either lowers that or changes nothing.
 
-The proofs take `run` and `judge` to be functions with no effects, which may fail. They're checked for integer tests and outcomes (proved.stet), and for the types in the demo and the benchmark. Apart from `separator`'s, they're about calls that don't panic.
+**Finding and inserting**
+- An item is led to an entry exactly when it gives that entry's outcomes along its path. One that fits no path has no candidate, and is added without asking the judge. †
+- `:matched(id)`, or an id from `find`, only comes after you confirmed that entry. The judge is asked at most once.
+- An item that gives a stored entry's recorded outcomes isn't stored twice if the judge confirms it. †
+- A supplied test is refused exactly when it gives both the same outcome. Otherwise it becomes the last question for both. †
+- An insertion that matches or fails changes nothing.
+
+**The records**
+- After any calls, every recorded outcome is what that entry's key answers, and a stored key finds its own entry if you confirm it. †
+- `record` runs its test only if that isn't recorded, keeps the answer that it got, and changes nothing if it fails. Neither it nor `survey` changes a path.
+- No call loses or changes another entry's key, value or recorded outcomes.
+- No id is given out twice. `ids` lists each entry once, and `size` counts them.
+
+**Where the proofs stop**
+- They're checked for integer tests and outcomes (proved.stet), and in part for the types in the demo and the benchmark. Other types and closures aren't covered until you put a claim on a function of yours that calls the map.
+- The lines marked † take `run` and `judge` to be functions with no effects, which may fail. The others are also proved for ones that wait on a port, which may time out, be canceled or change its answers.
+- `candidate`, `find`, `record`, `survey`, `remove`, `path` and `separator` are proved not to panic, if your closures don't. For the other calls, the proofs are about those that don't panic.
+- Nothing is proved of the search for a cheaper tree. A `reorganize` that never found one would pass every proof.
 
 **Checked on every call:** that a proposed tree identifies every entry. `reorganize` would panic, and keep the old tree, if one didn't.
 
-**Only tested,** mostly against a plain list and an exhaustive search (tests/): that `total_cost` and `path` match the tests that lookups really run, that the supplied test is the one that becomes the branch, that a recorded test is never run again on its entry, that what's recorded later for an entry is what it answered, that no call panics, and how cheap a tree `reorganize` finds.
+**Only tested,** mostly against a plain list and an exhaustive search (tests/):
+- How cheap a tree `reorganize` finds.
+- That `find_or_insert`, `total_cost` and `reorganize` don't panic.
+- That a lookup runs its tests in the order that `path` lists them, and that an insertion or a survey never runs a recorded test again on its entry.
+- The lines marked †, when `run` and `judge` wait on a port. Those tests also cut each wait short, lose and delay calls, and look items up from several tasks at once.

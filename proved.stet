@@ -1,5 +1,6 @@
 // A function that takes a closure is only proved for the closures that something gives it. These
-// calls give it ones that can answer in any way, or fail. Users can't import this file.
+// calls give it ones that can answer in any way, or fail, and then ones that wait on a port. Users
+// can't import this file.
 import ./questionmap { Cost, Id, Insertion, QuestionMap, Verdict }
 import ./tree
 
