@@ -289,3 +289,23 @@ test "a removal can leave a test needless even though it still has two outcomes"
   expect map.path(ids[0]) == [0, 1]
   expect map.reorganize(at => at + 1) and map.ids().all(id => map.path(id) == [1])
 }
+
+fn first_letter_is_cheap(position: Int) -> Cost {
+  if position == 0 { 9 } else { 20 }
+}
+
+test "a cheap test that a removal leaves needless is dropped, however many entries are below it" {
+  // A word is a square's color, file and rank. Only the red one needs its color to be told apart.
+  var map = map_of(["ra1"]).0
+  for x, file in ["a", "b", "c", "d"] {
+    for rank in 1..=4 {
+      color = if (x + rank) % 2 == 0 { "w" } else { "b" }
+      _ = put(edit map, "{color}{file}{rank}")
+    }
+  }
+
+  _ = map.remove(map.ids()[0])
+  expect map.total_cost(first_letter_is_cheap) == 16 * (9 + 20 + 20)
+  expect map.reorganize(first_letter_is_cheap)
+  expect map.total_cost(first_letter_is_cheap) == 16 * (20 + 20)
+}
