@@ -3,7 +3,7 @@
 ## Open questions about the spec
 - **What does a test cost?** The spec doesn't say. The caller gives each test a whole number, zero or more, and every entry counts once in the total.
 - **Must a reorganized tree be the cheapest possible?** Finding that one is NP-hard, and the spec only asks for a lower total. So the search is a heuristic, and can miss a cheaper tree, with no bound on how much cheaper.
-- **Which tests are needless after a removal?** One that has a single outcome left is dropped at once. One that other recorded tests could stand in for waits until the caller reorganizes.
+- **Which tests are needless after a removal?** One that has a single outcome left is dropped at once. One that the later tests on its entries' paths could do without waits until the caller reorganizes, since finding those means a search below every question above the removed entry. The alternative is a `remove` that does that search. Trading a test for ones that aren't on those paths is up to the heuristic.
 - **What if a key answers a test differently the next time?** The map takes it that this never happens. The first outcome stands, and a key that has changed looks like a new one.
 
 ## Rules that must always hold
@@ -16,6 +16,7 @@
 7. No entry or recorded outcome is lost or changed, unless I remove that entry.
 8. Every recorded outcome is what that entry's key answered, so a stored key always finds its own entry.
 9. An item only matches an entry that I confirmed.
+10. After I reorganize, no question that costs anything could be left out without asking some entry a new one.
 
 ## Other rules
 - An item whose outcome no entry has given is added as a new branch, without asking the judge.

@@ -4,8 +4,9 @@
 // Finding the cheapest tree is NP-hard. This search starts from two trees, the current one and a
 // greedy one, and improves each for as long as it can. Both moves are needed. Improving only looks
 // one question ahead, so it misses two cheap tests that could replace a dear one. Greed asks a
-// cheap test first, even if the dear one that has to follow makes it needless. Small groups
-// are solved exactly.
+// cheap test first, even if the dear one that has to follow makes it needless. Both miss a question
+// that several later ones make needless, so pruning looks for those. Small groups are solved
+// exactly.
 import ./exact
 import ./tree { Cost }
 
@@ -34,14 +35,18 @@ type Group {
   depth: Int = 0,
   // The fork that the group's first row will get in the new tree.
   fork: Fork? = none,
-  // Tests that all of these rows are known to answer alike. Without this, a deep tree would check
-  // every test on the path again at each level.
-  settled: Set<Int> = Set(),
+  // Tests that aren't to be asked here. Those that all the rows are known to answer alike are
+  // added, or a deep tree would check every test on the path again at each level.
+  ruled_out: Set<Int> = Set(),
 }
+
+// No test that may be asked tells some rows apart.
+type Inseparable {}
 
 // Returns the cheapest tree that it finds. `paths` has the tests that now lead to each row.
 pub fn Table.search(self, paths: [List<Int>]) -> Layout {
-  unsorted = List.filled_by(@rows.size, row => Member { row, fork: none })
+  if @rows.is_empty() { return [] }
+  unsorted = Group { members: List.filled_by(@rows.size, row => Member { row, fork: none }) }
   current = @improve(@lay_out(unsorted, group => paths[group.members[0].row][group.depth]))
   fresh = @improve(@lay_out(unsorted, group => @most_telling_test(edit group)))
   if @cost(fresh) < @cost(current) { fresh } else { current }
@@ -64,14 +69,60 @@ fn information(parts: [Layout]) -> F64 {
   sum
 }
 
-// Lays a tree out again and again, until that stops lowering its cost.
+// Lays a tree out again and again, until neither that nor pruning lowers its cost.
 fn Table.improve(self, take start: Layout) -> Layout {
   var best = start
   loop {
-    next = @lay_out(best, group => @best_test_to_ask_first(edit group))
+    var next = @lay_out(Group { members: best }, group => @best_test_to_ask_first(edit group))
+    if @cost(next) >= @cost(best) { next = @prune(best) }
     if @cost(next) >= @cost(best) { return best }
     best = next
   }
+}
+
+// Drops questions whose rows can be told apart by the other tests on their paths. No row is asked
+// anything new, so the result is cheaper if there's any such question that costs something.
+fn Table.prune(self, layout: Layout) -> Layout {
+  asked = @asked_by(layout)
+  @lay_out(Group { members: layout }, group => {
+    test = first_test(group.members)
+    if @costs[test] > 0 and asked.lay_out_without(test, group) is some(shorter) {
+      group.members = shorter
+    }
+
+    first_test(group.members)
+  })
+}
+
+// Returns the table with just the outcomes that a tree asks each row for.
+fn Table.asked_by(self, layout: Layout) -> Table {
+  var rows = List.filled(@rows.size, Map<Int, Int>())
+  _ = @lay_out(Group { members: layout }, group => {
+    test = first_test(group.members)
+    for member in group.members { rows[member.row][test] = @rows[member.row][test] }
+    test
+  })
+
+  Table { rows, costs: @costs }
+}
+
+// Returns a tree for a group that doesn't ask this test, if there is one. Any usable test will do
+// at each step, since a tree that tells some rows apart does so for any part of them too.
+fn Table.lay_out_without(self, test: Int, group: Group) -> Layout? {
+  var whole = Group { members: group.members, ruled_out: group.ruled_out }
+  whole.ruled_out.add(test)
+  @lay_out(whole, part => {
+    columns = @usable_columns(edit part)
+    columns.first()?.test else fail Inseparable {}
+  }) catch Inseparable {} {
+    none
+  }
+}
+
+// Returns the test at the top of a tree.
+fn first_test(layout: Layout) -> Int {
+  top = layout.filter_map(member => member.fork).min_by(fork => fork.depth)
+  top?.test else panic("a tree of two rows or more has a fork")
 }
 
 // Picks the test that costs least if the earlier tree is used after it. That tree's own first test
@@ -118,7 +169,7 @@ fn Table.best_test<Score: Ordered + Plain>(
 fn Table.usable_columns(self, edit group: Group) -> List<Column> {
   sparsest = group.members.min_by(member => @rows[member.row].size) else panic("no group is empty")
   var columns = @rows[sparsest.row].filter_map((test, _) => {
-    if group.settled.has(test) { none } else { Column { test } }
+    if group.ruled_out.has(test) { none } else { Column { test } }
   })
 
   // Reading a row at a time, and not a test at a time, keeps it in the processor's cache.
@@ -132,17 +183,17 @@ fn Table.usable_columns(self, edit group: Group) -> List<Column> {
   }
 
   for column in columns {
-    if column.outcomes.all(each => each == column.outcomes[0]) { group.settled.add(column.test) }
+    if column.outcomes.all(each => each == column.outcomes[0]) { group.ruled_out.add(column.test) }
   }
 
-  columns.retain(column => not group.settled.has(column.test))
+  columns.retain(column => not group.ruled_out.has(column.test))
   columns
 }
 
 // Builds a new tree from the top, splitting each group of two rows or more by the chosen test.
-fn Table.lay_out(self, earlier: Layout, choose: fn(edit Group) -> Int) -> Layout {
-  var layout = Layout(), pending = List<Group>()
-  if not earlier.is_empty() { pending.push(Group { members: earlier }) }
+fn Table.lay_out<E>(self, take whole: Group, choose: fn(edit Group) -> Int fails E) -> Layout
+    fails E {
+  var layout = Layout(), pending: List<Group> = [whole]
   while pending.pop() is some(next) {
     var group = next
     if group.members is [only] {
@@ -151,13 +202,14 @@ fn Table.lay_out(self, earlier: Layout, choose: fn(edit Group) -> Int) -> Layout
     }
 
     test = choose(edit group)
+    group.ruled_out.add(test)
     outcomes = group.members.map(member => @rows[member.row][test])
     for index, members in reverse split(group.members, outcomes) {
       pending.push(Group {
         members,
         depth: group.depth + 1,
         fork: if index == 0 { group.fork } else { Fork { depth: group.depth, test } },
-        settled: if members.size > 1 { group.settled } else { Set() },
+        ruled_out: if members.size > 1 { group.ruled_out } else { Set() },
       })
     }
   }
