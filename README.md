@@ -78,10 +78,12 @@ A lookup runs one test for each level of the tree, and the tree is only as balan
 - `:matched(id)`, or an id from `find`, only comes after you confirmed that entry. The judge is asked at most once.
 - An item that gives a stored entry's recorded outcomes isn't stored twice if the judge confirms it. †
 - A supplied test is refused exactly when it gives both the same outcome. Otherwise it becomes the last question for both. †
+- A refusal names the entry, the supplied test, and the outcome that both gave.
 - An insertion that matches or fails changes nothing.
 
 **The records**
 - After any calls, every recorded outcome is what that entry's key answers, and a stored key finds its own entry if you confirm it. †
+- With a `run` that waits on a port, each outcome that an insertion, `record` or `survey` keeps is an answer that the port gave for that entry's key and that test.
 - `record` runs its test only if that isn't recorded, keeps the answer that it got, and changes nothing if it fails. Neither it nor `survey` changes a path.
 - No call loses or changes another entry's key, value or recorded outcomes.
 - No id is given out twice. `ids` lists each entry once, and `size` counts them.

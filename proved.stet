@@ -1,7 +1,7 @@
 // A function that takes a closure is only proved for the closures that something gives it. These
 // calls give it ones that can answer in any way, or fail, and then ones that wait on a port. Users
 // can't import this file.
-import ./questionmap { Cost, Id, Insertion, QuestionMap, Verdict }
+import ./questionmap { Cost, Id, Insertion, NotSeparating, QuestionMap, Verdict }
 import ./tree
 
 // A device is a table of its outcomes, and fails the tests that aren't in it.
@@ -134,6 +134,13 @@ pub fn remote_insert(edit map: Remote, item: Int, value: Int) -> Insertion {
 
   claim if judge_in_lab returned :same { succeeds and result is :matched(_) }
 
+  // The answers that its walk got are the lab's own.
+  claim every test: Int {
+    every outcome: Int {
+      not tree.ask<Int, Int>(test) returned outcome or Lab.run(item, test) returned :gave(outcome)
+    }
+  }
+
   // The judge is only asked about an entry whose outcomes the item gave, all along its path.
   claim before Lab.judge(ours, theirs) {
     ours == item and any id: Id {
@@ -145,6 +152,26 @@ pub fn remote_insert(edit map: Remote, item: Int, value: Int) -> Insertion {
 
   // If it isn't asked, and no test fails, the item is added.
   claim if not Lab.judge called and not run_in_lab failed _ { succeeds and result is :added(_) }
+
+  // What's recorded for the item is what the lab answered, and so is anything new for another
+  // entry.
+  claim if succeeds and result is :added(id) {
+    every test: Int {
+      if map.outcome(id, test) is some(outcome) { Lab.run(item, test) returned :gave(outcome) }
+    }
+  }
+
+  claim every id: Id {
+    if (old map).has(id) { gains_only_lab_answers(map, id, old map) }
+  }
+
+  // A refusal names an entry, the test that the judge supplied, and the outcome that both gave.
+  claim if fails NotSeparating { entry, test, outcome } {
+    map.key(entry) is some(key)
+      and Lab.judge(item, key) returned :said(:separated_by(test))
+      and Lab.run(item, test) returned :gave(outcome)
+      and (map.outcome(entry, test) == outcome or Lab.run(key, test) returned :gave(outcome))
+  }
 
   map.find_or_insert(item, value, run_in_lab, judge_in_lab)
 }
@@ -168,6 +195,19 @@ pub fn remote_survey(edit map: Remote, test: Int) {
   claim never panics
   claim fails == run_in_lab failed _
   claim before Lab.run(_, asked) { asked == test }
+  claim every id: Id { gains_only_lab_answers(map, id, old map) }
+  claim every id: Id {
+    if succeeds and map.has(id) { map.outcome(id, test) is not none }
+  }
 
   map.survey(test, run_in_lab)
+}
+
+// Whether each outcome that an entry didn't have before is one that the lab gave for its key.
+spec fn gains_only_lab_answers(map: Remote, id: Id, before: Remote) -> Bool {
+  every test: Int {
+    if map.outcome(id, test) is some(outcome) and before.outcome(id, test) is none {
+      map.key(id) is some(key) and Lab.run(key, test) returned :gave(outcome)
+    }
+  }
 }
