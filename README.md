@@ -91,13 +91,13 @@ A lookup runs one test for each level of the tree, and the tree is only as balan
 **Where the proofs stop**
 - They're checked for integer tests and outcomes (proved.stet), and in part for the types in the demo and the benchmark. Other types and closures aren't covered until you put a claim on a function of yours that calls the map.
 - The lines marked † take `run` and `judge` to be functions with no effects, which may fail. The others are also proved for ones that wait on a port, which may time out, be canceled or change its answers.
-- `candidate`, `find`, `record`, `survey`, `remove`, `path` and `separator` are proved not to panic, if your closures don't. For the other calls, the proofs are about those that don't panic.
+- `candidate`, `find`, `record`, `survey`, `remove`, `path` and `separator` are proved not to panic, if your closures don't. So is `find_or_insert`, until its counters overflow after 2^63 insertions. For `total_cost` and `reorganize`, the proofs are about the calls that don't panic.
 - Nothing is proved of the search for a cheaper tree. A `reorganize` that never found one would pass every proof.
 
 **Checked on every call:** that a proposed tree identifies every entry. `reorganize` would panic, and keep the old tree, if one didn't.
 
 **Only tested,** mostly against a plain list and an exhaustive search (tests/):
 - How cheap a tree `reorganize` finds, and that it drops the questions that later ones make needless.
-- That `find_or_insert`, `total_cost` and `reorganize` don't panic.
+- That `total_cost` and `reorganize` don't panic.
 - That a lookup runs its tests in the order that `path` lists them, and that an insertion or a survey never runs a recorded test again on its entry.
 - The lines marked †, when `run` and `judge` wait on a port. Those tests also cut each wait short, lose and delay calls, and look items up from several tasks at once.

@@ -126,6 +126,7 @@ pub fn remote_find(map: Remote, item: Int) -> Id? {
 }
 
 pub fn remote_insert(edit map: Remote, item: Int, value: Int) -> Insertion {
+  claim never panics except [tree.count_up]
   claim Lab.judge.calls.size <= 1
   claim if run_in_lab failed _ or judge_in_lab failed _ { fails Broken }
   claim if succeeds and result is :matched(id) {

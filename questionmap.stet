@@ -174,6 +174,8 @@ fn QuestionMap.walk<K, V, Test, Outcome, E>(
   item: K,
   run: fn(K, Test) -> Outcome fails E,
 ) -> Walk<Test, Outcome> fails E {
+  claim if succeeds and result.candidate is some(id) { @has(id) }
+
   @tree.walk(test => run(item, test))
 }
 
@@ -271,8 +273,10 @@ pub fn QuestionMap.find_or_insert<K, V, Test, Outcome, E>(
 
   proof @tree.paths_are_recorded()
   walk = @walk(item, run)
+  spec found = walk.candidate
   var outcomes = walk.outcomes, separator: Test? = none
   if walk.candidate is some(rival) {
+    prove @tree.has(rival) and @entries.has(rival)
     :separated_by(test) = judge(item, @entries[rival].key) else return :matched(rival)
     ours = outcomes.get_or_insert_by(test, () => run(item, test))
     theirs = @outcome(rival, test) else run(@entries[rival].key, test)
@@ -282,9 +286,10 @@ pub fn QuestionMap.find_or_insert<K, V, Test, Outcome, E>(
     separator = test
   }
 
+  prove @tree.settles(outcomes, found)
   id = @next_id
   @next_id = id.next()
-  @tree.add(id, outcomes, separator)
+  @tree.add_after_walk(id, outcomes, separator)
   @entries[id] = Entry { key: item, value }
   :added(id)
 }

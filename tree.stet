@@ -17,7 +17,10 @@ Id is Shown {
 }
 
 internal fn Id.first() -> Id { Id { number: 0 } }
-internal fn Id.next(self) -> Id { Id { number: @number + 1 } }
+internal fn Id.next(self) -> Id { Id { number: count_up(@number) } }
+
+// Numbers the ids and the questions. It would take 2^63 insertions to overflow.
+internal fn count_up(number: Int) -> Int { number + 1 }
 
 pub type Cost = Int where it >= 0
 
@@ -135,13 +138,16 @@ pub fn Tree.walk<Test: Key + Copy + Owned, Outcome: Key + Copy + Owned, E>(
     if succeeds and result.outcomes.get(test) is some(outcome) { answer(test) returns outcome }
   }
 
+  claim if succeeds { @settles(result.outcomes, result.candidate) }
   claim if succeeds { were_asked(result.outcomes) }
   claim every id: Id {
     if @fits_path(id, answer) { succeeds and result.candidate == id }
   }
 
   var outcomes = Map<Test, Outcome>(), place: Place<Outcome> = :root
+  spec var route: [Int] = []
   loop {
+    invariant @nodes.leads_to(outcomes, route, place)
     invariant every id: Id {
       if @has(id) and @agrees(id, outcomes) { @passes(id, place) }
     }
@@ -160,6 +166,8 @@ pub fn Tree.walk<Test: Key + Copy + Owned, Outcome: Key + Copy + Owned, E>(
       @walks_end_at_leaves(place)
     }
 
+    spec way = Way { route, end: place }
+    prove @nodes.leads_to(outcomes, way.route, way.end)
     match @nodes.at(place) {
       none => return Walk { candidate: none, outcomes }
       some(:leaf(id)) => return Walk { candidate: id, outcomes }
@@ -173,6 +181,7 @@ pub fn Tree.walk<Test: Key + Copy + Owned, Outcome: Key + Copy + Owned, E>(
             == (@passes(id, place) and @outcome(id, test) == outcomes[test])
         }
 
+        spec route = route + [number]
         place = :branch(number, outcomes[test])
       }
     }
@@ -240,7 +249,9 @@ pub fn Tree.fork(self, a: Id, b: Id) -> Test {
 
 // Adds an entry where its outcomes lead, so they have to answer each question on the way. If they
 // lead to another entry, the separator has to tell the two apart, and becomes a question.
-pub fn Tree.add(edit self, id: Id, take outcomes: Map<Test, Outcome>, separator: Test?) {
+//
+// This and `descend` are inline so that `add_after_walk` can prove their guards.
+pub inline fn Tree.add(edit self, id: Id, take outcomes: Map<Test, Outcome>, separator: Test?) {
   require not @has(id)
   claim @has(id) and every test: Test { @outcome(id, test) == (old outcomes).get(test) }
   claim every other: Id { other == id or @is_same_entry(other, old self) }
@@ -263,19 +274,38 @@ pub fn Tree.add(edit self, id: Id, take outcomes: Map<Test, Outcome>, separator:
   }
 }
 
+// Adds an entry whose outcomes came from a walk. Unlike a plan's, those are proved to be enough.
+pub fn Tree.add_after_walk(edit self, id: Id, take outcomes: Map<Test, Outcome>, separator: Test?) {
+  proved require not @has(id)
+  proved require @settles(outcomes, none) or any rival: Id {
+    @settles(outcomes, rival) and separator is some(test) and @separates(test, rival, outcomes)
+  }
+
+  claim never panics except [count_up]
+
+  @add(id, outcomes, separator)
+}
+
+// Whether a test is among these outcomes, and the entry is recorded as answering it differently.
+fn Tree.separates(self, test: Test, id: Id, outcomes: Map<Test, Outcome>) -> Bool {
+  outcomes.get(test) is some(ours) and @outcome(id, test) is some(theirs) and ours != theirs
+}
+
 // Puts a new question in a rival's place, with the rival and the new leaf below it.
 fn Tree.add_beside(edit self, rival: Id, test: Test, id: Id, take leaf: Leaf<Test, Outcome>) {
   proved require not @has(id) and @nodes.at(leaf.place) == :leaf(rival)
   proved require @nodes.leads_to(leaf.outcomes, leaf.route, leaf.place)
+  require @separates(test, rival, leaf.outcomes)
+  claim never panics except [count_up]
   claim @has(id) and every each: Test { @outcome(id, each) == (old leaf).outcomes.get(each) }
   claim every other: Id { other == id or @is_same_entry(other, old self) }
   claim @extends_path(old self, rival, test, id)
 
+  prove @nodes.place_of(:leaf(rival)) == leaf.place and @has(rival)
   number = @next_question
   ours: Place<Outcome> = :branch(number, leaf.outcomes[test])
   theirs: Place<Outcome> = :branch(number, @nodes.leaves[rival].outcomes[test])
-  if ours == theirs { panic("the separator doesn't separate") }
-  @next_question += 1
+  @next_question = count_up(number)
   place = leaf.place
   @nodes.questions[number] = Question { test, branches: Map(), place }
   @nodes.leaves[id] = Leaf { ..leaf, route: proof_only(leaf.route + [number]) }
@@ -291,9 +321,13 @@ fn Tree.add_beside(edit self, rival: Id, test: Test, id: Id, take leaf: Leaf<Tes
 }
 
 // Returns the place that these outcomes lead to, which is empty or holds a leaf.
-fn Tree.descend(self, outcomes: Map<Test, Outcome>) -> (Place<Outcome>, ProofOnly<List<Int>>) {
+inline fn Tree.descend(
+  self,
+  outcomes: Map<Test, Outcome>,
+) -> (Place<Outcome>, ProofOnly<List<Int>>) {
   claim @nodes.leads_to(outcomes, result.1, result.0)
   claim @nodes.at(result.0) is not some(:question(_))
+  claim if @settles(outcomes, none) { @nodes.at(result.0) is none }
   claim every id: Id {
     if @has(id) and @agrees(id, outcomes) { @nodes.at(result.0) == :leaf(id) }
   }
@@ -305,9 +339,20 @@ fn Tree.descend(self, outcomes: Map<Test, Outcome>) -> (Place<Outcome>, ProofOnl
       if @has(id) and @agrees(id, outcomes) { @passes(id, place) }
     }
 
+    invariant every way: Way<Outcome> {
+      if @nodes.leads_to(outcomes, way.route, way.end)
+          and @nodes.at(way.end) is not some(:question(_)) {
+        @nodes.heads_for(place, way.route, way.end)
+      }
+    }
+
     decreases @questions_below(place)
 
     proof @asks_a_new_test(place, number)
+    prove every candidate: Id? {
+      if @settles(outcomes, candidate) { outcomes.has(@nodes.questions[number].test) }
+    }
+
     spec route = route + [number]
     place = :branch(number, outcomes[@nodes.questions[number].test])
   }
@@ -442,6 +487,17 @@ pub spec fn Tree.agrees(self, id: Id, outcomes: Map<Test, Outcome>) -> Bool {
     if @path_of(id).has(test) and outcomes.has(test) { @outcome(id, test) == outcomes.get(test) }
   }
 }
+
+// Whether these outcomes answer each question on their way down, and end at this entry or at none.
+pub spec fn Tree.settles(self, outcomes: Map<Test, Outcome>, candidate: Id?) -> Bool {
+  any way: Way<Outcome> {
+    @nodes.leads_to(outcomes, way.route, way.end)
+      and @nodes.at(way.end) == if candidate is some(id) { some(Node.leaf(id)) } else { none }
+  }
+}
+
+// A place, and the questions above it.
+spec data Way<Outcome: Key + Copy + Owned> { route: List<Int>, end: Place<Outcome> }
 
 // Whether all of these outcomes are recorded for the entry.
 pub spec fn Tree.has_recorded(self, id: Id, outcomes: Map<Test, Outcome>) -> Bool {
