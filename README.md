@@ -75,7 +75,7 @@ A lookup runs one test for each level of the tree, and the tree is only as balan
 
 **Finding and inserting**
 - An item is led to an entry exactly when it gives that entry's outcomes along its path. One that fits no path has no candidate, and is added without asking the judge. †
-- `:matched(id)`, or an id from `find`, only comes after you confirmed that entry. The judge is asked at most once.
+- `:matched(id)`, or an id from `find`, only comes after you confirmed that entry. Once you confirm one, that's the answer. The judge is asked at most once.
 - An item that gives a stored entry's recorded outcomes isn't stored twice if the judge confirms it. †
 - A supplied test is refused exactly when it gives both the same outcome. Otherwise it becomes the last question for both. †
 - A refusal names the entry, the supplied test, and the outcome that both gave.

@@ -122,6 +122,9 @@ pub fn remote_find(map: Remote, item: Int) -> Id? {
     map.key(id) is some(key) and Lab.judge(item, key) returned :said(:same)
   }
 
+  claim if judge_in_lab returned :same { succeeds and result is not none }
+  claim fails == (run_in_lab failed _ or judge_in_lab failed _)
+
   map.find(item, run_in_lab, (ours, theirs) => judge_in_lab(ours, theirs) is :same)
 }
 

@@ -191,11 +191,8 @@ pub fn QuestionMap.find<K, V, Test, Outcome, E>(
   }
 
   claim every id: Id {
-    if succeeds
-        and @answers_as(id, item, run)
-        and @key(id) is some(key)
-        and is_same(item, key) returns true {
-      result == id
+    if @fits_path(id, item, run) and @key(id) is some(key) and is_same(item, key) returns true {
+      succeeds and result == id
     }
   }
 
