@@ -363,10 +363,11 @@ inline fn Tree.descend(
 // Removes an entry. If its question has only one branch left, that branch takes the question's
 // place. No other question loses a branch, so no other becomes needless in that way.
 pub fn Tree.remove(edit self, id: Id) {
+  require @has(id)
   claim not @has(id)
   claim every other: Id { other == id or @is_same_entry(other, old self) }
 
-  leaf = @nodes.leaves.swap_remove(id) else return
+  leaf = @nodes.leaves.swap_remove(id) else panic("the entry is in the tree")
   prove (old @nodes).place_of(:leaf(id)) == leaf.place and (old @nodes).at(leaf.place) == :leaf(id)
   :branch(number, outcome) = leaf.place else {
     @nodes.root = none
