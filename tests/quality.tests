@@ -114,9 +114,28 @@ test "most larger maps that have been in use get the cheapest tree" {
   expect cheapest_count >= 190
 }
 
-// README.md quotes this map, which was the worst of seeds 0 to 19,999.
-test "the worst map that's known gets a tree that's about 20% over" {
+// README.md quotes these two maps. The first was the worst of seeds 0 to 19,999.
+test "the worst of the random maps gets a tree that's about 20% over" {
   var rng = random.new(14_990)
   (total, lowest) = totals(worn_map(edit rng, 15), edit rng)
   expect lowest == 354 and total <= 425
+}
+
+test "one entry that missed a cheap test can leave the total 25 times the cheapest, until a survey" {
+  // Tests 0 and 2 both name a device. Test 1 only picks out the first, which misses test 2.
+  costs: List<Cost> = [50, 1, 1]
+  var map = Devices.new()
+  for number in 0..100 {
+    device: Device = [number, min(number, 1), number]
+    id = map.find_or_insert(device, (), answer, (_, _) => :separated_by(0)).id()
+    map.record(id, 1, answer)
+    if number > 0 { map.record(id, 2, answer) }
+  }
+
+  records = map.ids().map(id => List.filled_by(costs.size, test => copy map.outcome(id, test)))
+  _ = map.reorganize(test => costs[test])
+  expect lowest_cost(records, costs) == 199 and map.total_cost(test => costs[test]) <= 5000
+
+  map.survey(2, answer)
+  expect map.reorganize(test => costs[test]) and map.total_cost(test => costs[test]) == 100
 }
