@@ -1,4 +1,4 @@
-// Times the map on a large tree, a wide one and a deep one, and checks its answers on each.
+// Times the map on a large tree, a wide one and two deep ones, and checks its answers on each.
 import questionmap { Cost, QuestionMap }
 
 // A key is a number. The map only learns about it through these tests.
@@ -16,7 +16,7 @@ fn ask(key: u64, question: Question) -> u64 {
 fn cost(question: Question) -> Cost {
   match question {
     :bit(at) => 1 + (at * 7) % 20
-    :equals(_) => 5
+    :equals(number) => 1 + (number * 7919) % 101
     :whole => 1000
   }
 }
@@ -38,8 +38,8 @@ fn find_all(map: Numbers, keys: [u64]) {
   }
 }
 
-fn measure(title: Str, keys: [u64], bits: Int, separate: fn(u64, u64) -> Question) {
-  Console.print("{title}: {keys.size} entries, surveyed by {bits} tests")
+fn measure(title: Str, keys: [u64], surveyed: [Question], separate: fn(u64, u64) -> Question) {
+  Console.print("{title}: {keys.size} entries, surveyed by {surveyed.size} tests")
   var map = Numbers.new()
   timed("insert", () => {
     for value, key in keys {
@@ -55,7 +55,7 @@ fn measure(title: Str, keys: [u64], bits: Int, separate: fn(u64, u64) -> Questio
 
   timed("find", () => find_all(map, keys))
   timed("survey", () => {
-    for at in 0..bits { map.survey(:bit(at), ask) }
+    for question in surveyed { map.survey(question, ask) }
   })
 
   before = map.total_cost(cost)
@@ -79,9 +79,14 @@ fn measure(title: Str, keys: [u64], bits: Int, separate: fn(u64, u64) -> Questio
 fn main() {
   size = 100_000
   scattered = List.filled_by(size, n => u64.wrap(u32(n) *% 2_654_435_761))
-  measure("balanced", scattered, 32, lowest_different_bit)
-  measure("wide", scattered, 32, whole_key)
+  bits = List.filled_by(32, at => Question.bit(at))
+  measure("balanced", scattered, bits, lowest_different_bit)
+  measure("wide", scattered, bits, whole_key)
 
   // Each entry is one level deeper than the last, so its outcomes take quadratic memory.
-  measure("deep", List.filled_by(3000, n => u64(n)), 16, is_stored_key)
+  measure("deep", List.filled_by(3000, n => u64(n)), bits[..16], is_stored_key)
+
+  // Every test picks out one entry, so the search tries them all at each of 500 levels.
+  chain = List.filled_by(500, n => u64(n))
+  measure("surveyed chain", chain, chain.map(key => Question.equals(Int(key))), is_stored_key)
 }
