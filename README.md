@@ -46,7 +46,9 @@ It prints `They differ at 50.` and `That's lenient again.` demo/main.stet goes o
 
 ## Calls
 
-A `QuestionMap<K, V, Test, Outcome>` can own any keys and values. Tests and outcomes are data that can be hashed and copied. `run(key, test)` and `judge(item, stored_key)` may wait, use ports and fail, and their failures reach you. **The same key and test must always give the same outcome.** So `run` has to fail if its wait times out or is canceled, since whatever it returns counts as the key's outcome.
+A `QuestionMap<K, V, Test, Outcome>` can own any keys and values. Tests and outcomes are data that can be hashed and copied. `run(key, test)` and `judge(item, stored_key)` may wait, use ports and fail, and their failures reach you. **The same key and test must always give the same outcome.** So `run` has to fail if its wait times out or is canceled, since whatever it returns counts as the key's outcome. If `run` and `judge` both change one thing, such as a test rig, put it behind a port, since two closures in a call can't edit the same variable.
+
+**Use an id only with the map that gave it out.** Another map takes it for one of its own, and would read or remove an unrelated entry.
 
 | Call | What it does |
 |-|-|

@@ -13,7 +13,8 @@ pub module
 import ./planner
 import ./tree { Tree, Walk }
 
-// Refers to an entry, and finds nothing once that entry is removed.
+// Refers to an entry, and finds nothing once that entry is removed. Use it only with the map that
+// gave it out, since another would take it for one of its own.
 pub type Id = tree.Id
 
 // What the caller decides about a new item and the stored key that it was led to.
