@@ -5,7 +5,7 @@
 - **Must a reorganized tree be the cheapest possible?** Finding that one is NP-hard, and the spec only asks for a lower total. So the search is a heuristic, and can miss a cheaper tree, with no bound on how much cheaper: README.md has a map that costs 25 times the cheapest. The alternative is a search that looks further ahead, and takes longer.
 - **Which tests are needless after a removal?** One that has a single outcome left is dropped at once. One that the later tests on its entries' paths could do without waits until the caller reorganizes, since finding those means a search below every question above the removed entry. The alternative is a `remove` that does that search. Trading a test for ones that aren't on those paths is up to the heuristic.
 - **How long may reorganizing take?** The spec sets no limit, so the search goes on for as long as it gains, which takes minutes for some maps of 1,000 entries. The alternative is a limit on its work that the caller chooses, at the price of a dearer tree.
-- **What if a key answers a test differently the next time?** The map takes it that this never happens. The first outcome stands, and the map doesn't notice. A key that has changed on its path is led away from its entry, and one that has only changed elsewhere isn't. The same goes for a fallback that `run` returns when its wait is canceled. The alternative is to run recorded tests again.
+- **What if a key answers a test differently the next time?** The map takes it that this never happens. The first outcome stands, and the map doesn't notice. A key that has changed on its path is led away from its entry, and one that has only changed elsewhere isn't. A fallback that `run` returns when its wait is canceled stands as an outcome too. The alternative is to run recorded tests again.
 - **Should a map refuse another map's id?** It can't tell today, and takes it for its own entry with that number, even in `remove`. The alternative is a random tag for each map, which would make the package need the Random port.
 
 ## Rules that must always hold
