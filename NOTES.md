@@ -1,12 +1,7 @@
 # Notes
 
 ## Open questions about the spec
-- **What does a test cost?** The spec doesn't say. The caller gives each test a whole number, zero or more, and every entry counts once in the total.
-- **Must a reorganized tree be the cheapest possible?** Finding that one is NP-hard, and the spec only asks for a lower total. So the search is a heuristic, and can miss a cheaper tree, with no bound on how much cheaper: README.md has a map that costs 25 times the cheapest. The alternative is a search that looks further ahead, and takes longer.
-- **Which tests are needless after a removal?** One that has a single outcome left is dropped at once. One that the later tests on its entries' paths could do without waits until the caller reorganizes, since finding those means a search below every question above the removed entry. The alternative is a `remove` that does that search. Trading a test for ones that aren't on those paths is up to the heuristic.
-- **How long may reorganizing take?** The spec sets no limit, so the search goes on for as long as it gains, which takes minutes for some maps of 1,000 entries. The alternative is a limit on its work that the caller chooses, at the price of a dearer tree.
-- **What if a key answers a test differently the next time?** The map takes it that this never happens. The first outcome stands, and the map doesn't notice. A key that has changed on its path is led away from its entry, and one that has only changed elsewhere isn't. A fallback that `run` returns when its wait is canceled stands as an outcome too. The alternative is to run recorded tests again.
-- **Should a map refuse another map's id?** It can't tell today, and takes it for its own entry with that number, even in `remove`. The alternative is a random tag for each map, which would make the package need the Random port.
+- **Does exploring's half minute cover any map of 10,000 entries?** It can't, since exploring must never end dearer than reorganizing alone, whose work has no limit. That rule wins, so exploring a map that's slow to reorganize is slow too. The alternative is to cut the search short, and sometimes end dearer.
 
 ## Rules that must always hold
 1. Any two stored entries are separated by a recorded test, which the map can name.
@@ -18,7 +13,10 @@
 7. No entry or recorded outcome is lost or changed, unless I remove that entry.
 8. Every recorded outcome is what that entry's key answered, so a stored key always finds its own entry.
 9. An item only matches an entry that I confirmed.
-10. After I reorganize, no question that costs anything could be left out without asking some entry a new one.
+10. After I reorganize or explore, no question that costs anything could be left out without asking some entry a new one.
+11. Exploring never spends more than my budget, and reports exactly what it ran and spent.
+12. Exploring runs only tests that I offered, and never one that the entry has a record of.
+13. Exploring never raises the total cost, or loses or changes an entry or a recorded outcome, even if a run fails.
 
 ## Other rules
 - An item whose outcome no entry has given is added as a new branch, without asking the judge.
@@ -27,3 +25,12 @@
 - A survey that fails keeps the outcomes that it got, and the next one runs only the rest.
 - Entries keep their outcomes for tests that have left the tree.
 - A test that costs nothing may stay in the tree though others could stand in for it, since dropping it wouldn't lower the total.
+- Reorganizing has no limit on its work.
+- A test that others could stand in for waits for reorganizing. A removal only drops one that has a single outcome left.
+- Exploring never runs a test that costs at least as much as the dearest path did when the call began.
+- Exploring never ends dearer than reorganizing would have left the map instead, so it reorganizes even if it runs nothing.
+- With up to twelve entries, and a budget that covers every missing outcome that it may run, exploring runs them all and finds the cheapest tree.
+- An exploration that fails keeps the outcomes that it got, and leaves every path as it was.
+- The same calls always make the same runs.
+- With 10,000 entries and 32 offered tests, exploring's own work takes under half a minute, whatever the budget.
+- The listed tests are those that are recorded for some stored entry, each once.
