@@ -61,6 +61,7 @@ A `QuestionMap<K, V, Test, Outcome>` can own any keys and values. Tests and outc
 | `total_cost(cost_of)` | Adds up the cost of identifying each entry once. A cost is an Int, zero or more. |
 | `reorganize(cost_of)` | Looks for a tree with a lower total cost, and returns whether it adopted one. |
 | `path(id)`, `outcome(id, test)` | The tests that identify an entry, and what it answered. |
+| `tests()` | Lists each test that's recorded for some entry, once. |
 | `get(id)`, `key(id)`, `has(id)`, `ids()`, `size()` | Read the entries. `get` can also edit a value in place. |
 
 `reorganize` runs no tests. It can only ask a test where every entry below has taken it, so `survey` the tests that you'd like it to consider. At any size, it leaves no question that costs something if the later tests on its entries' paths could tell them apart. It finds the cheapest tree for up to twelve entries. Beyond that it's a heuristic, **with no bound on how far over the cheapest it can be.** It found the cheapest for seven in ten random maps of up to 50 entries. For 20,000 of up to 24 entries, with removals and partly recorded tests, it found the cheapest 96% of the time, was more than 10% over 22 times, and was 20% over at worst. It can do far worse where only some entries have taken a test: in one map of 100, a single entry that missed a cheap test leaves the total at 25 times the cheapest, until that test is surveyed.

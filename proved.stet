@@ -27,6 +27,7 @@ pub fn insert(
 }
 
 pub fn path(map: Devices, id: Id) -> List<Int>? { map.path(id) }
+pub fn tests(map: Devices) -> List<Int> { map.tests() }
 pub fn separator(map: Devices, a: Id, b: Id) -> Int? { map.separator(a, b) }
 pub fn remove(edit map: Devices, id: Id) -> (Device, Int)? { map.remove(id) }
 pub fn record(edit map: Devices, id: Id, test: Int) -> Int? { map.record(id, test, run) }

@@ -98,6 +98,17 @@ pub fn QuestionMap.outcome(self, id: Id, test: Test) -> read Outcome? {
   @tree.outcome(id, test)
 }
 
+// Lists each test that's recorded for some entry, once.
+pub fn QuestionMap.tests(self) -> List<Test> {
+  claim every test: Test {
+    result.has(test) == any id: Id { @outcome(id, test) is not none }
+  }
+
+  claim every test in result { result.count(each => each == test) == 1 }
+
+  @tree.tests()
+}
+
 // Lists the tests that identify an entry, in the order they're asked.
 pub fn QuestionMap.path(self, id: Id) -> List<Test>? {
   claim never panics

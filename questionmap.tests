@@ -217,6 +217,16 @@ test "a survey that fails keeps what it learned, and the next one does the rest"
   expect map.outcome(ids[2], 2) == 'l'
 }
 
+test "each test that a stored entry has taken is listed once, even if it's not in the tree" {
+  (before, ids) = map_of(["cat", "cot", "cog"])
+  var map = copy before
+  expect map.tests() == [1, 2] and Words.new().tests() == []
+  map.record(ids[0], 0, letter)
+  expect map.tests() == [1, 0, 2]
+  _ = map.remove(ids[0])
+  expect map.tests() == [1, 2] and map.path(ids[1]) == [2]
+}
+
 test "the total cost counts each test once for every entry below it" {
   map = map_of(["cat", "cot", "cog"]).0
   expect map.total_cost(at => if at == 1 { 10 } else { 1 }) == 32

@@ -115,6 +115,27 @@ pub fn Tree.outcome(self, id: Id, test: Test) -> read Outcome? {
   @nodes.outcome(id, test)
 }
 
+// Lists each recorded test once, starting with the oldest entry's.
+pub fn Tree.tests(self) -> List<Test> {
+  claim every test: Test {
+    result.has(test) == any id: Id { @outcome(id, test) is not none }
+  }
+
+  claim every test in result { result.count(each => each == test) == 1 }
+
+  var tests = Set<Test>()
+  ids = @ids()
+  for done, id in ids {
+    invariant every test: Test {
+      tests.has(test) == any each in ids[..done] { @outcome(each, test) is not none }
+    }
+
+    tests.extend(@outcomes(id).keys())
+  }
+
+  tests.keys()
+}
+
 // Follows the answers down from the root, and asks for nothing else.
 pub fn Tree.walk<Test: Key + Copy + Owned, Outcome: Key + Copy + Owned, E>(
   self,

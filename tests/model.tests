@@ -132,6 +132,7 @@ fn World.spent(self, costs: [u8; 4]) -> Int {
 
 fn World.check(self) {
   expect @map.ids() == @stored.map(each => each.id) and @map.size() == @stored.size
+  expect @map.tests().sorted() == probes.filter(probe => @seen.any(run => run.1 == probe))
   costs: [u8; 4] = [1, 3, 9, 27]
   expect @map.total_cost(probe => Cost(costs[probe])) == @spent(costs)
   for each in @stored {
