@@ -43,12 +43,22 @@ type Group {
 // No test that may be asked tells some rows apart.
 type Inseparable {}
 
-// Returns the cheapest tree that it finds. `paths` has the tests that now lead to each row.
-pub fn Table.search(self, paths: [List<Int>]) -> Layout {
+// Returns the tree in which these tests lead to each row.
+pub fn Table.layout_of(self, paths: [List<Int>]) -> Layout {
   if @rows.is_empty() { return [] }
-  unsorted = Group { members: List.filled_by(@rows.size, row => Member { row, fork: none }) }
-  current = @improve(@lay_out(unsorted, group => paths[group.members[0].row][group.depth]))
-  fresh = @improve(@lay_out(unsorted, group => @most_telling_test(edit group)))
+  @lay_out(@all_rows(), group => paths[group.members[0].row][group.depth])
+}
+
+// Returns every row, with no earlier tree.
+fn Table.all_rows(self) -> Group {
+  Group { members: List.filled_by(@rows.size, row => Member { row, fork: none }) }
+}
+
+// Returns the cheapest tree that it finds, which costs no more than the one that it starts from.
+pub fn Table.search(self, take start: Layout) -> Layout {
+  if @rows.is_empty() { return [] }
+  current = @improve(start)
+  fresh = @improve(@lay_out(@all_rows(), group => @most_telling_test(edit group)))
   if @cost(fresh) < @cost(current) { fresh } else { current }
 }
 

@@ -1,13 +1,22 @@
 // Proposes a cheaper shape for a tree. It numbers the caller's tests and outcomes, so that the
 // search doesn't have to hash or copy them.
-import ./layout { Table }
-import ./tree { Addition, Cost, Tree }
+import ./layout { Layout, Table }
+import ./tree { Addition, Cost, Id, Tree }
 
-// Returns the additions that would grow the proposed tree from nothing.
-pub fn propose<Test: Key + Copy + Owned, Outcome: Key + Copy + Owned>(
+// A copy of a tree's records, and the cheapest shape that's been found for them so far.
+pub type Planner<Test: Key + Copy + Owned, Outcome: Key + Copy + Owned> {
+  ids: List<Id>,
+  tests: Set<Test>,
+  outcomes: Set<Outcome>,
+  table: Table,
+  best: Layout,
+}
+
+// Searches for a cheaper shape, with the outcomes that the tree has now.
+pub fn Planner.new(
   current: Tree<Test, Outcome>,
   cost_of: pure fn(Test) -> Cost,
-) -> List<Addition<Test>> {
+) -> Planner<Test, Outcome> {
   ids = current.ids()
   var tests = Set<Test>(), outcomes = Set<Outcome>(), rows = List<Map<Int, Int>>()
   for id in ids {
@@ -21,13 +30,17 @@ pub fn propose<Test: Key + Copy + Owned, Outcome: Key + Copy + Owned>(
 
   table = Table { rows, costs: tests.map(test => cost_of(test)) }
   paths = ids.map(id => current.path(id).map(test => number_of(edit tests, test)))
-  var members = table.search(paths)
+  best = table.search(table.layout_of(paths))
+  Planner { ids, tests, outcomes, table, best }
+}
 
+// Returns the additions that would grow the proposed tree from nothing.
+pub fn Planner.plan(take self) -> List<Addition<Test>> {
   // A tree only grows at its leaves, so each question has to be added before those below it.
-  members.sort_by_int(member => member.fork?.depth else -1)
-  members.map(member => Addition {
-    id: ids[member.row],
-    separator: member.fork.map(fork => tests.key_at(fork.test)),
+  @best.sort_by_int(member => member.fork?.depth else -1)
+  @best.map(member => Addition {
+    id: @ids[member.row],
+    separator: member.fork.map(fork => @tests.key_at(fork.test)),
   })
 }
 

@@ -10,7 +10,7 @@
 
 pub module
 
-import ./planner
+import ./planner { Planner }
 import ./tree { Tree, Walk }
 
 // Refers to an entry, and finds nothing once that entry is removed. Use it only with the map that
@@ -389,7 +389,7 @@ pub fn QuestionMap.reorganize(edit self, cost_of: pure fn(Test) -> Cost) -> Bool
 
   claim every id: Id { @is_same_entry(id, old self) }
 
-  proposed = @tree.regrown(planner.propose(@tree, cost_of))
+  proposed = @tree.regrown(Planner.new(@tree, cost_of).plan())
   if proposed.total_cost(cost_of) >= @tree.total_cost(cost_of) { return false }
   @tree = proposed
   true
