@@ -1,5 +1,6 @@
 // Proposes a cheaper shape for a tree. It numbers the caller's tests and outcomes, so that the
 // search doesn't have to hash or copy them.
+import ./explorer
 import ./layout { Layout, Table }
 import ./tree { Addition, Cost, Id, Tree }
 
@@ -32,6 +33,27 @@ pub fn Planner.new(
   paths = ids.map(id => current.path(id).map(test => number_of(edit tests, test)))
   best = table.search(table.layout_of(paths))
   Planner { ids, tests, outcomes, table, best }
+}
+
+// Gets some missing outcomes of the offered tests from `run`, and searches again. That starts from
+// the best shape so far, since a search with more outcomes can otherwise end with a dearer one.
+pub fn Planner.explore<Test, Outcome, E>(
+  take self,
+  offered: Set<Test>,
+  cost_of: pure fn(Test) -> Cost,
+  budget: Cost,
+  run: fn(Id, Test) -> Outcome fails E,
+) -> Planner<Test, Outcome> fails E {
+  numbers = offered.map(test => number_of(edit @tests, test))
+  @table.costs = @tests.map(test => cost_of(test))
+  var has_learned = false
+  @table = explorer.explore(take @table, numbers, budget, (row, test) => {
+    has_learned = true
+    number_of(edit @outcomes, run(@ids[row], @tests.key_at(test)))
+  })
+
+  if has_learned { @best = @table.search(@best) }
+  self
 }
 
 // Returns the additions that would grow the proposed tree from nothing.

@@ -44,6 +44,9 @@ NotSeparating<Test, Outcome> is Shown {
 // What it takes to run a test once, in any unit.
 pub type Cost = tree.Cost
 
+// What exploring ran and spent, and the total cost of identifying every entry before and after.
+pub data Exploration { runs: Int, spent: Cost, cost_before: i128, cost_after: i128 }
+
 type Entry<K: Owned, V: Owned> { key: K, value: V }
 
 pub type QuestionMap<K: Owned, V: Owned, Test: Key + Copy + Owned, Outcome: Key + Copy + Owned> {
@@ -393,6 +396,40 @@ pub fn QuestionMap.reorganize(edit self, cost_of: pure fn(Test) -> Cost) -> Bool
   if proposed.total_cost(cost_of) >= @tree.total_cost(cost_of) { return false }
   @tree = proposed
   true
+}
+
+// Runs the missing outcomes that look worthwhile, records them, and reorganizes. It only runs
+// offered tests, and each run spends its test's cost from the budget. If a run fails, the outcomes
+// before it are kept, and the tree stays as it was.
+pub fn QuestionMap.explore<K, V, Test, Outcome, E>(
+  edit self,
+  cost_of: pure fn(Test) -> Cost,
+  run: fn(K, Test) -> Outcome fails E,
+  offered: [Test],
+  budget: Cost,
+) -> ignorable Exploration fails E {
+  cost_before = @total_cost(cost_of)
+
+  // Any entry that's asked a dearer test would do as well with the path that it has now.
+  dearest = @tree.dearest_path(cost_of)
+  allowed = Set.of(offered.filter(test => cost_of(test) < dearest))
+
+  var runs = 0, spent: Cost = 0
+  planner = Planner.new(@tree, cost_of).explore(allowed, cost_of, budget, (id, test) => {
+    // The planner isn't proved, so each run that it asks for is checked first.
+    if not allowed.has(test) or @outcome(id, test) is not none or cost_of(test) > budget - spent {
+      panic("the planner asked for a run that isn't allowed")
+    }
+
+    runs += 1
+    spent += cost_of(test)
+    @record(id, test, run) else panic("the planner only knows the map's own entries")
+  })
+
+  proposed = @tree.regrown(planner.plan())
+  cost_after = min(proposed.total_cost(cost_of), cost_before)
+  if cost_after < cost_before { @tree = proposed }
+  Exploration { runs, spent, cost_before, cost_after }
 }
 
 // The claims above are written in terms of these definitions, which are never compiled.

@@ -247,6 +247,16 @@ pub fn Tree.total_cost(self, cost_of: pure fn(Test) -> Cost) -> i128 {
   total
 }
 
+// Returns what it costs to identify the dearest entry, or zero if there's none.
+pub fn Tree.dearest_path(self, cost_of: pure fn(Test) -> Cost) -> i128 {
+  var dearest: i128 = 0
+  for id, _ in @nodes.leaves {
+    dearest = max(dearest, @path(id).sum(test => i128(cost_of(test))))
+  }
+
+  dearest
+}
+
 // Returns the test at which the paths of two entries part.
 pub fn Tree.fork(self, a: Id, b: Id) -> Test {
   require @has(a) and @has(b) and a != b

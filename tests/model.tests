@@ -1,6 +1,7 @@
 // Runs generated steps through the package's public calls, beside a plain list of entries, and
 // checks the rules in NOTES.md after each one.
-import questionmap { Cost, Id, NotSeparating, QuestionMap }
+import arrays
+import questionmap { Cost, Exploration, Id, NotSeparating, QuestionMap }
 
 // A device is its answers to four tests. Each has three outcomes, so devices often overlap.
 type Probe = Int where 0 <= it < 4
@@ -18,6 +19,11 @@ type Step =
   | record(u8, Probe)
   | survey(Probe)
   | reorganize([u8; 4])
+  // The costs, the offered probes, the budget, and how many runs succeed before one fails.
+  | explore([Price; 4], List<Probe>, u8, u8)
+
+// A budget buys from none to all of the missing outcomes at these prices.
+type Price = Int where 0 <= it < 10
 
 data Stored { id: Id, device: Device, value: u8 }
 
@@ -85,6 +91,43 @@ fn World.insert(edit self, device: Device, value: u8, supply: fn(Device) -> Prob
   }
 }
 
+data Unplugged {}
+
+fn World.explore(edit self, costs: [u8; 4], offered: [Probe], budget: u8, good_runs: u8) {
+  before = copy @map
+  cost_before = @spent(costs)
+  dearest = @stored.map(each => @asked(each).sum(probe => Int(costs[probe]))).max() else 0
+
+  var runs = List<(Device, Probe)>(), has_failed = false
+  done: Exploration? = @map.explore(
+    probe => Cost(costs[probe]),
+    (key, probe) => {
+      expect not has_failed and not @seen.has((key, probe))
+      expect offered.has(probe) and costs[probe] < dearest
+      expect runs.sum(run => Int(costs[run.1])) + costs[probe] <= budget
+      has_failed = runs.size == good_runs
+      if has_failed { fail Unplugged {} }
+      logged(edit runs, key, probe)
+    },
+    offered,
+    Cost(budget),
+  ) catch Unplugged {} {
+    none
+  }
+
+  @note_runs(runs)
+  expect (done is none) == has_failed
+  cost_after = @spent(costs)
+  if has_failed or cost_after >= cost_before {
+    expect before.ids().all(id => @map.path(id) == before.path(id))
+  }
+
+  if done is some(report) {
+    spent = runs.sum(run => Int(costs[run.1]))
+    expect report == Exploration { runs: runs.size, spent, cost_before, cost_after }
+  }
+}
+
 fn World.apply(edit self, step: Step) {
   var runs = List<(Device, Probe)>()
   match step {
@@ -113,6 +156,8 @@ fn World.apply(edit self, step: Step) {
         expect snapshot(@map) == snapshot(before)
       }
     }
+    :explore(costs, offered, budget, good_runs) =>
+      @explore(arrays.map(costs, cost => u8(cost)), offered, budget, good_runs)
   }
 
   @note_runs(runs)

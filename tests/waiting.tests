@@ -1,5 +1,5 @@
 // Runs tests and judges through a port that takes time, and that can be cut short or lose calls.
-import questionmap { Id, Insertion, NotSeparating, QuestionMap, Verdict }
+import questionmap { Cost, Id, Insertion, NotSeparating, QuestionMap, Verdict }
 import sim
 import tasks
 
@@ -148,6 +148,25 @@ test "a survey that's cut short keeps what it learned, and the next one runs onl
   expect map.ids().map(id => copy map.outcome(id, 2)) == [1, 0, 1]
 }
 
+fn first_bit_is_dear(bit: Bit) -> Cost {
+  if bit == 0 { 10 } else { 1 }
+}
+
+test "an exploration that's cut short keeps what it learned and every path, and can be resumed" {
+  before = map_of([0, 3, 5])
+  var map = copy before
+  done = each(0..4)
+  expect interrupt(each(Interruption.all), done, () => {
+    map.explore(first_bit_is_dear, run, bits, 4)
+  }) fails NoAnswer {}
+
+  expect map.ids().all(id => map.path(id) == before.path(id))
+  reads = Rack.read.calls.size
+  report = map.explore(first_bit_is_dear, run, bits, 4 - done)
+  expect report.runs == 4 - done and reads_since(reads).size == 4 - done
+  expect report.cost_before == 32 and report.cost_after == 5
+}
+
 test "several tasks can look items up at the same time" {
   map = map_of([0, 1, 2, 7])
   items: List<Device> = [7, 0, 4, 2, 1, 7]
@@ -169,6 +188,7 @@ test "whatever the rack loses or delays, the records are true and no device is l
       expect (insertion is :added(_)) == stored.add(device)
     }
 
+    _ = map.explore(first_bit_is_dear, run, bits, 8) catch NoAnswer {} {}
     map.survey(2, run) catch NoAnswer {} {}
   })
 

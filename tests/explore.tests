@@ -1,0 +1,130 @@
+// Exploring, on maps whose answers are known. A key is a number.
+import questionmap { Cost, Exploration, Id, QuestionMap }
+
+type Question = equals(Int) | bit(Int) | which
+type Numbers = QuestionMap<Int, (), Question, Int>
+
+const low_bit = Question.bit(0)
+const high_bit = Question.bit(1)
+const both_bits: List<Question> = [low_bit, high_bit]
+
+fn ask(key: Int, question: Question) -> Int {
+  match question {
+    :equals(number) => Int(key == number)
+    :bit(at) => (key >> at) & 1
+    :which => key
+  }
+}
+
+fn priced(question: Question, equals: Cost = 10, bit: Cost = 1) -> Cost {
+  match question {
+    :equals(_) => equals
+    :bit(_) => bit
+    :which => 30
+  }
+}
+
+fn cost(question: Question) -> Cost { priced(question) }
+
+// Inserts the keys in rising order. The judge supplies "is it the stored key?".
+fn fresh(size: Int = 4) -> Numbers {
+  var map = Numbers.new()
+  for key in 0..size {
+    _ = map.find_or_insert(key, (), ask, (_, stored) => :separated_by(:equals(stored)))
+  }
+
+  map
+}
+
+fn report(runs: Int, spent: Cost, cost_before: i128, cost_after: i128) -> Exploration {
+  Exploration { runs, spent, cost_before, cost_after }
+}
+
+fn paths(map: Numbers) -> List<List<Question>?> { map.ids().map(id => map.path(id)) }
+
+fn record_count(map: Numbers) -> Int {
+  map.tests().sum(test => map.ids().count(id => map.outcome(id, test) is not none))
+}
+
+fn never_run(_key: Int, _question: Question) -> Int { panic("nothing should be run") }
+
+test "cheap tests replace dear ones, and a second call has nothing left to run" {
+  var map = fresh(), asked = List<Question>()
+  offered: List<Question> = [:which, low_bit, high_bit, low_bit]
+  first = map.explore(cost, (key, question) => {
+    asked.push(question)
+    ask(key, question)
+  }, offered, 1000)
+
+  expect first == report(8, 8, 90, 8) and asked.size == 8 and not asked.has(:which)
+  expect map.explore(cost, never_run, offered, 1000) == report(0, 0, 8, 8)
+  expect map.tests().size == 5
+  expect Set.of(map.tests()) == Set.of(both_bits + [:equals(0), :equals(1), :equals(2)])
+}
+
+test "a test that only removed entries took isn't listed" {
+  var map = fresh()
+  for id in map.ids()[2..] { _ = map.remove(id) }
+  expect map.tests() == [:equals(0), :equals(1)]
+}
+
+test "nothing is run without a budget, or without an offer" {
+  var map = fresh()
+  expect map.explore(cost, never_run, both_bits, 0) == report(0, 0, 90, 90)
+  expect map.explore(cost, never_run, [], 1000) == report(0, 0, 90, 90)
+  expect paths(map) == paths(fresh())
+}
+
+test "a test that costs nothing fits any budget" {
+  var map = fresh()
+  expect map.explore(test => priced(test, bit: 0), ask, both_bits, 0) == report(8, 0, 90, 0)
+}
+
+test "a map of no entries, or of one, has nothing to explore" {
+  var map = fresh(each(0, 1))
+  bit = each(0, 1)
+  expect map.explore(test => priced(test, bit: bit), never_run, both_bits, 1000)
+    == report(0, 0, 0, 0)
+}
+
+data Unplugged {}
+
+test "a failure keeps the outcomes before it and every path, and the next call does the rest" {
+  var map = fresh(), runs = 0
+  expect map.explore(cost, (key, question) => {
+    runs += 1
+    if runs == 3 { fail Unplugged {} }
+    ask(key, question)
+  }, both_bits, 8) fails Unplugged {}
+
+  expect runs == 3 and record_count(map) == record_count(fresh()) + 2
+  expect paths(map) == paths(fresh())
+  expect map.explore(cost, ask, both_bits, 6) == report(6, 6, 90, 8)
+}
+
+test "the largest costs and budget don't overflow" {
+  var map = fresh()
+  largest = Int.max_value()
+  done = map.explore(test => priced(test, largest, 1 << 62), ask, both_bits, largest)
+  expect done.runs <= 1 and done.spent == done.runs * (1 << 62)
+  expect done.cost_before == i128(largest) * 9 and done.cost_after == done.cost_before
+}
+
+test "it reorganizes even if it runs nothing, around tests that weren't offered" {
+  var map = fresh()
+  for bit in both_bits { map.survey(bit, ask) }
+  expect map.explore(cost, never_run, [], 0) == report(0, 0, 90, 8)
+}
+
+test "a failure leaves the paths as they were, even if reorganizing alone would have gained" {
+  var map = fresh()
+  for bit in both_bits { map.survey(bit, ask) }
+  expect map.explore(cost, (_, _) => fail Unplugged {}, [:bit(2)], 4) fails Unplugged {}
+  expect paths(map) == paths(fresh())
+}
+
+test "outcomes are kept, and so is the tree, if no cheaper one turns up" {
+  var map = fresh()
+  expect map.explore(cost, ask, [:bit(2)], 4) == report(4, 4, 90, 90)
+  expect map.ids().all(id => map.outcome(id, :bit(2)) == 0) and paths(map) == paths(fresh())
+}
