@@ -43,6 +43,9 @@ type Group {
 // No test that may be asked tells some rows apart.
 type Inseparable {}
 
+pub fn Table.outcome(self, row: Int, test: Int) -> Int? { @rows[row].get(test) }
+pub fn Table.record(edit self, row: Int, test: Int, outcome: Int) { @rows[row][test] = outcome }
+
 // Returns the tree in which these tests lead to each row.
 pub fn Table.layout_of(self, paths: [List<Int>]) -> Layout {
   if @rows.is_empty() { return [] }
@@ -130,7 +133,7 @@ fn Table.lay_out_without(self, test: Int, group: Group) -> Layout? {
 }
 
 // Returns the test at the top of a tree.
-fn first_test(layout: Layout) -> Int {
+pub fn first_test(layout: Layout) -> Int {
   top = layout.filter_map(member => member.fork).min_by(fork => fork.depth)
   top?.test else panic("a tree of two rows or more has a fork")
 }
@@ -213,8 +216,7 @@ fn Table.lay_out<E>(self, take whole: Group, choose: fn(edit Group) -> Int fails
 
     test = choose(edit group)
     group.ruled_out.add(test)
-    outcomes = group.members.map(member => @rows[member.row][test])
-    for index, members in reverse split(group.members, outcomes) {
+    for index, members in reverse @split_by(group.members, test) {
       pending.push(Group {
         members,
         depth: group.depth + 1,
@@ -225,6 +227,11 @@ fn Table.lay_out<E>(self, take whole: Group, choose: fn(edit Group) -> Int fails
   }
 
   layout
+}
+
+// Splits a tree by a test that all its rows have taken.
+pub fn Table.split_by(self, layout: Layout, test: Int) -> List<Layout> {
+  split(layout, layout.map(member => @rows[member.row][test]))
 }
 
 // Returns a tree for each outcome of a test, with just the rows that gave it. Two rows that become
@@ -251,7 +258,7 @@ fn split(layout: Layout, outcomes: [Int]) -> List<Layout> {
 }
 
 // Counts each question's cost once for every row below it.
-fn Table.cost(self, layout: Layout) -> i128 {
+pub fn Table.cost(self, layout: Layout) -> i128 {
   // The questions above the latest row, from the top, each marked at its first row.
   var open = List<Mark>(), total: i128 = 0
   for at in 1..=layout.size {

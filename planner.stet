@@ -47,7 +47,7 @@ pub fn Planner.explore<Test, Outcome, E>(
   numbers = offered.map(test => number_of(edit @tests, test))
   @table.costs = @tests.map(test => cost_of(test))
   var has_learned = false
-  @table = explorer.explore(take @table, numbers, budget, (row, test) => {
+  @table = explorer.explore(take @table, @best, numbers, budget, (row, test) => {
     has_learned = true
     number_of(edit @outcomes, run(@ids[row], @tests.key_at(test)))
   })

@@ -128,3 +128,48 @@ test "outcomes are kept, and so is the tree, if no cheaper one turns up" {
   expect map.explore(cost, ask, [:bit(2)], 4) == report(4, 4, 90, 90)
   expect map.ids().all(id => map.outcome(id, :bit(2)) == 0) and paths(map) == paths(fresh())
 }
+
+// The maps below are too large for every outcome to be run, so the choice is the heuristic's.
+
+test "a few bits are found among 200 cheaper tests that each pick out one entry" {
+  var map = fresh(200)
+  var offered = List.filled_by(200, key => Question.equals(key))
+  offered.append(List.filled_by(8, at => Question.bit(at)))
+  if each(false, true) { offered.reverse() }
+  done = map.explore(test => priced(test, 1, 2), ask, offered, 6000)
+  expect done.cost_before == 20_099 and done.cost_after <= 3000 and done.spent <= 6000
+}
+
+test "a dear test is worth running if the tree is dearer still" {
+  var map = fresh(200)
+  bits = List.filled_by(8, at => Question.bit(at))
+
+  // Surveying them all costs 32,000, and gives 13,096. This is within 5% of that.
+  expect map.explore(test => priced(test, 1, 20), ask, bits, 12_000).cost_after <= 13_750
+}
+
+test "a budget that can't replace a dear test for every entry replaces it for some" {
+  var map = Numbers.new()
+  for key in 0..256 {
+    _ = map.find_or_insert(key, (), ask, (_, _) => :separated_by(:which))
+  }
+
+  // Seven bits for each entry would save nothing.
+  done = map.explore(cost, ask, List.filled_by(8, at => Question.bit(at)), 256 * 5)
+  expect done.cost_before == 256 * 30 and done.cost_after <= 256 * 20
+}
+
+fn passes(mark: Int, score: Int) -> Bool { score >= mark }
+
+test "a chain of graders is balanced for under a third of a survey's cost" {
+  var map = QuestionMap<Int, (), Int, Bool>.new()
+  ids = List.filled_by(101, mark => {
+    map.find_or_insert(mark, (), passes, (a, b) => :separated_by(min(a, b))).id()
+  })
+
+  var scores = List.filled_by(101, score => score)
+  if each(false, true) { scores.reverse() }
+  done = map.explore(_ => 1, passes, scores, 1500)
+  expect done.cost_before == 5150 and done.cost_after <= 850 and done.spent <= 1500
+  for mark, id in ids { expect map.find(mark, passes, (a, b) => a == b) == id }
+}

@@ -1,4 +1,5 @@
-// However large a map is, reorganizing leaves it with no needless question that costs anything.
+// However large a map is, reorganizing or exploring leaves no needless question that costs
+// anything.
 import questionmap { Cost, QuestionMap }
 import random
 
@@ -91,7 +92,7 @@ fn paths_of(map: Devices) -> List<Path> {
 
 const prices: List<Cost> = [0, 1, 2, 5, 9, 20, 21, 50, Int.max_value()]
 
-test "a reorganized tree has no needless question that costs anything" (seed: u32) {
+test "a reorganized or explored tree has no needless question that costs anything" (seed: u32) {
   set_time_limit(120s)
   var rng = random.new(seed)
 
@@ -106,7 +107,12 @@ test "a reorganized tree has no needless question that costs anything" (seed: u3
     costs = List.filled_by(options, _ => prices[4 + rng.below(5)])
       + List.filled_by(checksums, _ => prices[rng.below(6)])
 
+    var explored = copy map
     _ = map.reorganize(test => costs[test])
     expect needless_tests(paths_of(map)).filter(test => costs[test] > 0) == []
+
+    offered = List.filled_by(costs.size, test => test)
+    explored.explore(test => costs[test], answer, offered, Int(seed % 1000))
+    expect needless_tests(paths_of(explored)).filter(test => costs[test] > 0) == []
   }
 }

@@ -1,5 +1,5 @@
 // Compares reorganized trees with the cheapest ones, which it finds by trying every tree.
-import questionmap { Cost, QuestionMap }
+import questionmap { Cost, Exploration, QuestionMap }
 import random
 
 type Device = List<Int>
@@ -89,6 +89,67 @@ test "so does one that has had removals, and has partly recorded tests" (seed: u
   expect total == lowest
 }
 
+test "so does exploring, with a budget that just covers what it may run" (seed: u32) {
+  var rng = random.new(seed)
+  var map = worn_map(edit rng, 12 - Int(seed % 8))
+  costs = List.filled_by(test_count, _ => Cost(rng.below(20) * rng.below(4)))
+  offered = List.filled_by(rng.below(8), _ => rng.below(test_count))
+  dearest = map.ids().map(id => (map.path(id) else []).sum(test => costs[test])).max() else 0
+
+  var records = List<List<Int?>>(), budget = 0
+  for id in map.ids() {
+    device = map.key(id) else panic("the id was just listed")
+    records.push(List.filled_by(test_count, test => {
+      if map.outcome(id, test) is some(outcome) { return outcome }
+      if not offered.has(test) { return none }
+      if costs[test] < dearest { budget += costs[test] }
+      device[test]
+    }))
+  }
+
+  done = map.explore(test => costs[test], answer, offered, budget)
+  expect done.cost_after == lowest_cost(records, costs)
+}
+
+test "exploring never ends dearer than reorganizing alone, and makes the same runs again" (
+  seed: u32,
+) {
+  var rng = random.new(seed)
+  before = worn_map(edit rng, 13 + Int(seed % 30))
+  costs = List.filled_by(test_count, _ => Cost(rng.below(20)))
+  offered = List.filled_by(rng.below(8), _ => rng.below(test_count))
+  budget = rng.below(1 << rng.below(12))
+  var reorganized = copy before
+  _ = reorganized.reorganize(test => costs[test])
+  (total, runs) = explored(before, costs, offered, budget)
+  expect total <= reorganized.total_cost(test => costs[test])
+  expect explored(before, costs, offered, budget) == (total, runs)
+
+  // Offering a test twice is like offering it once.
+  expect explored(before, costs, offered + offered, budget) == (total, runs)
+}
+
+// Returns the total cost after exploring, and the runs that were made.
+fn explored(
+  take map: Devices,
+  costs: [Cost],
+  offered: [Int],
+  budget: Cost,
+) -> (i128, List<(Device, Int)>) {
+  var runs = List<(Device, Int)>()
+  map.explore(
+    test => costs[test],
+    (device, test) => {
+      runs.push((device, test))
+      device[test]
+    },
+    offered,
+    budget,
+  )
+
+  (map.total_cost(test => costs[test]), runs)
+}
+
 // The search has no bound beyond twelve entries. The tests below are on fixed maps, to catch a
 // change that makes it worse.
 
@@ -121,21 +182,33 @@ test "the worst of the random maps gets a tree that's about 20% over" {
   expect lowest == 354 and total <= 425
 }
 
-test "one entry that missed a cheap test can leave the total 25 times the cheapest, until a survey" {
-  // Tests 0 and 2 both name a device. Test 1 only picks out the first, which misses test 2.
-  costs: List<Cost> = [50, 1, 1]
+// Tests 0 and 2 both name a device. Test 1 only picks out one of them, which misses test 2.
+fn map_with_a_missed_test(odd_one: Int) -> Devices {
   var map = Devices.new()
   for number in 0..100 {
-    device: Device = [number, min(number, 1), number]
+    device: Device = [number, Int(number != odd_one), number]
     id = map.find_or_insert(device, (), answer, (_, _) => :separated_by(0)).id()
     map.record(id, 1, answer)
-    if number > 0 { map.record(id, 2, answer) }
+    if number != odd_one { map.record(id, 2, answer) }
   }
 
+  map
+}
+
+test "one entry that missed a cheap test can leave the total 25 times the cheapest, until a survey" {
+  costs: List<Cost> = [50, 1, 1]
+  var map = map_with_a_missed_test(0)
   records = map.ids().map(id => List.filled_by(costs.size, test => copy map.outcome(id, test)))
   _ = map.reorganize(test => costs[test])
   expect lowest_cost(records, costs) == 199 and map.total_cost(test => costs[test]) <= 5000
 
   map.survey(2, answer)
   expect map.reorganize(test => costs[test]) and map.total_cost(test => costs[test]) == 100
+}
+
+test "exploring finds the one run that it needs, whichever entry missed it" {
+  var map = map_with_a_missed_test(each(0..100))
+  costs: List<Cost> = [each(50, 2), 1, 1]
+  done = map.explore(test => costs[test], answer, map.tests(), 1)
+  expect done == Exploration { runs: 1, spent: 1, cost_before: costs[0] * 100, cost_after: 100 }
 }
