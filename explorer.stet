@@ -189,7 +189,10 @@ fn Explorer.revise(self, prior: Guess, rows: [Int]) -> Guess {
 // Counts how often each outcome occurs.
 fn tally(outcomes: [Int]) -> List<Int> {
   var counts = Map<Int, Int>()
-  for outcome in outcomes { counts.increment(outcome) }
+  for alike in outcomes.chunks_by(outcome => outcome) {
+    counts.get_or_insert(alike[0], 0) += alike.size
+  }
+
   counts.values()
 }
 

@@ -7,11 +7,13 @@
 // cheap test first, even if the dear one that has to follow makes it needless. Both miss a question
 // that several later ones make needless, so pruning looks for those. Small groups are solved
 // exactly.
+import ./column { Column }
 import ./exact
 import ./tree { Cost }
 
-// A row maps each test that an entry has taken to its outcome.
-pub data Table { rows: List<Map<Int, Int>>, costs: List<Cost> }
+// A row lists the tests that an entry has taken, and a test's column has its outcomes. The search
+// reads one test for many rows at a time, so this keeps what it needs in the processor's cache.
+pub type Table { rows: List<List<Int>>, columns: List<Column>, pub readonly costs: List<Cost> }
 
 // A question, with the number of questions above it.
 pub data Fork { depth: Int, test: Int }
@@ -22,11 +24,12 @@ pub data Member { row: Int, fork: Fork? }
 // A tree, written as its leaves from left to right.
 pub type Layout = List<Member>
 
+// The tests that each row gave an odd answer to. A test can only separate some rows if it's odd for
+// one of them, and in a deep tree that leaves few of the tests that they've taken.
+type Oddities = List<List<Int>>
+
 // A fork, and a position in a layout.
 type Mark { fork: Fork, at: Int }
-
-// A test, and its outcome for each member of a group.
-type Column { test: Int, outcomes: List<Int> = [] }
 
 // The rows that reach one place in a tree that's being laid out.
 type Group {
@@ -43,8 +46,27 @@ type Group {
 // No test that may be asked tells some rows apart.
 type Inseparable {}
 
-pub fn Table.outcome(self, row: Int, test: Int) -> Int? { @rows[row].get(test) }
-pub fn Table.record(edit self, row: Int, test: Int, outcome: Int) { @rows[row][test] = outcome }
+// Returns a table with no outcomes.
+pub fn Table.new(row_count: Size, costs: [Cost]) -> Table {
+  Table { rows: List.filled(row_count, []), columns: costs.map(_ => Column.new()), costs }
+}
+
+pub fn Table.add_test(edit self, cost: Cost) {
+  @columns.push(Column.new())
+  @costs.push(cost)
+}
+
+pub fn Table.outcome(self, row: Int, test: Int) -> Int? { @columns[test].get(row) }
+
+fn Table.known_outcome(self, row: Int, test: Int) -> Int {
+  @outcome(row, test) else panic("the row has taken this test")
+}
+
+// Keeps a row's outcome for a test that it hadn't taken.
+pub fn Table.record(edit self, row: Int, test: Int, outcome: Int) {
+  @rows[row].push(test)
+  @columns[test].set(row, outcome, @rows.size)
+}
 
 // Returns the tree in which these tests lead to each row.
 pub fn Table.layout_of(self, paths: [List<Int>]) -> Layout {
@@ -60,9 +82,21 @@ fn Table.all_rows(self) -> Group {
 // Returns the cheapest tree that it finds, which costs no more than the one that it starts from.
 pub fn Table.search(self, take start: Layout) -> Layout {
   if @rows.is_empty() { return [] }
-  current = @improve(start)
-  fresh = @improve(@lay_out(@all_rows(), group => @most_telling_test(edit group)))
+  greedy = @lay_out(@all_rows(), group => @most_telling_test(edit group))
+  oddities = @oddities()
+  current = @improve(start, oddities)
+  if greedy == start { return current }
+  fresh = @improve(greedy, oddities)
   if @cost(fresh) < @cost(current) { fresh } else { current }
+}
+
+fn Table.oddities(self) -> Oddities {
+  var oddities = List.filled(@rows.size, List<Int>())
+  for test, column in @columns {
+    for row in column.odd_rows() { oddities[row].push(test) }
+  }
+
+  oddities
 }
 
 // Picks the test that gives the most information for its cost.
@@ -83,10 +117,11 @@ fn information(parts: [Layout]) -> F64 {
 }
 
 // Lays a tree out again and again, until neither that nor pruning lowers its cost.
-fn Table.improve(self, take start: Layout) -> Layout {
+fn Table.improve(self, take start: Layout, oddities: Oddities) -> Layout {
   var best = start
   loop {
-    var next = @lay_out(Group { members: best }, group => @best_test_to_ask_first(edit group))
+    var next =
+      @lay_out(Group { members: best }, group => @best_test_to_ask_first(edit group, oddities))
     if @cost(next) >= @cost(best) { next = @prune(best) }
     if @cost(next) >= @cost(best) { return best }
     best = next
@@ -109,14 +144,17 @@ fn Table.prune(self, layout: Layout) -> Layout {
 
 // Returns the table with just the outcomes that a tree asks each row for.
 fn Table.asked_by(self, layout: Layout) -> Table {
-  var rows = List.filled(@rows.size, Map<Int, Int>())
+  var asked = Table.new(@rows.size, @costs)
   _ = @lay_out(Group { members: layout }, group => {
     test = first_test(group.members)
-    for member in group.members { rows[member.row][test] = @rows[member.row][test] }
+    for member in group.members {
+      asked.record(member.row, test, @known_outcome(member.row, test))
+    }
+
     test
   })
 
-  Table { rows, costs: @costs }
+  asked
 }
 
 // Returns a tree for a group that doesn't ask this test, if there is one. Any usable test will do
@@ -125,8 +163,7 @@ fn Table.lay_out_without(self, test: Int, group: Group) -> Layout? {
   var whole = Group { members: group.members, ruled_out: group.ruled_out }
   whole.ruled_out.add(test)
   @lay_out(whole, part => {
-    columns = @usable_columns(edit part)
-    columns.first()?.test else fail Inseparable {}
+    @usable_tests(edit part).first() else fail Inseparable {}
   }) catch Inseparable {} {
     none
   }
@@ -134,15 +171,21 @@ fn Table.lay_out_without(self, test: Int, group: Group) -> Layout? {
 
 // Returns the test at the top of a tree.
 pub fn first_test(layout: Layout) -> Int {
-  top = layout.filter_map(member => member.fork).min_by(fork => fork.depth)
-  top?.test else panic("a tree of two rows or more has a fork")
+  top_fork(layout)?.test else panic("a tree of two rows or more has a fork")
+}
+
+fn top_fork(layout: Layout) -> Fork? {
+  layout.min_by(member => member.fork?.depth else Int.max_value())?.fork
 }
 
 // Picks the test that costs least if the earlier tree is used after it. That tree's own first test
 // is one of the choices, so this never makes it worse.
-fn Table.best_test_to_ask_first(self, edit group: Group) -> Int {
+fn Table.best_test_to_ask_first(self, edit group: Group, oddities: Oddities) -> Int {
   size = group.members.size
-  if size <= exact.max_rows { return exact.best_first_test(size, @splits(group.members)) }
+  if size <= exact.max_rows {
+    return exact.best_first_test(size, @splits(group.members, oddities))
+  }
+
   @best_test(edit group, (test, parts) => {
     var total = i128(@costs[test]) * size
     for part in parts { total += @cost(part) }
@@ -151,10 +194,14 @@ fn Table.best_test_to_ask_first(self, edit group: Group) -> Int {
 }
 
 // Describes each test that separates some of a few rows, whose positions become bits.
-fn Table.splits(self, members: Layout) -> List<exact.Split> {
+fn Table.splits(self, members: Layout, oddities: Oddities) -> List<exact.Split> {
+  var odd_tests = Set<Int>()
+  for member in members { odd_tests.extend(oddities[member.row]) }
   var answers = Map<Int, Map<Int, Int>>()
   for bit, member in members {
-    for test, outcome in @rows[member.row] {
+    for test in @rows[member.row] {
+      if not odd_tests.has(test) { continue }
+      outcome = @known_outcome(member.row, test)
       answers.get_or_insert(test, Map()).get_or_insert(outcome, 0) |= 1 << bit
     }
   }
@@ -171,36 +218,29 @@ fn Table.best_test<Score: Ordered + Plain>(
   edit group: Group,
   score: fn(Int, [Layout]) -> Score,
 ) -> Int {
-  usable = @usable_columns(edit group)
-  if usable is [only] { return only.test }
-  best = usable.min_by(column => score(column.test, split(group.members, column.outcomes)))
-  best?.test else panic("the test at which these rows part in the map's own tree is always usable")
+  usable = @usable_tests(edit group)
+  if usable is [only] { return only }
+  best = usable.min_by(test => score(test, @split_by(group.members, test)))
+  best else panic("the test at which these rows part in the map's own tree is always usable")
 }
 
 // Lists the tests that every row of the group has taken, and that they don't all answer alike. If a
 // row hadn't taken one, nobody could say which branch it belongs in.
-fn Table.usable_columns(self, edit group: Group) -> List<Column> {
+fn Table.usable_tests(self, edit group: Group) -> List<Int> {
   sparsest = group.members.min_by(member => @rows[member.row].size) else panic("no group is empty")
-  var columns = @rows[sparsest.row].filter_map((test, _) => {
-    if group.ruled_out.has(test) { none } else { Column { test } }
-  })
-
-  // Reading a row at a time, and not a test at a time, keeps it in the processor's cache.
-  for index, member in group.members {
-    row = @rows[member.row]
-    for edit column in columns {
-      if row.get(column.test) is some(outcome) { column.outcomes.push(outcome) }
+  @rows[sparsest.row].filter(test => {
+    if group.ruled_out.has(test) { return false }
+    column = @columns[test]
+    first = column.get(sparsest.row)
+    var is_alike = true
+    for member in group.members {
+      outcome = column.get(member.row) else return false
+      if outcome != first { is_alike = false }
     }
 
-    columns.retain(column => column.outcomes.size > index)
-  }
-
-  for column in columns {
-    if column.outcomes.all(each => each == column.outcomes[0]) { group.ruled_out.add(column.test) }
-  }
-
-  columns.retain(column => not group.ruled_out.has(column.test))
-  columns
+    if is_alike { group.ruled_out.add(test) }
+    not is_alike
+  })
 }
 
 // Builds a new tree from the top, splitting each group of two rows or more by the chosen test.
@@ -216,13 +256,20 @@ fn Table.lay_out<E>(self, take whole: Group, choose: fn(edit Group) -> Int fails
 
     test = choose(edit group)
     group.ruled_out.add(test)
-    for index, members in reverse @split_by(group.members, test) {
-      pending.push(Group {
-        members,
-        depth: group.depth + 1,
-        fork: if index == 0 { group.fork } else { Fork { depth: group.depth, test } },
-        ruled_out: if members.size > 1 { group.ruled_out } else { Set() },
-      })
+    var parts = @split_by(group.members, test)
+
+    // In a deep tree, many tests are ruled out. So the last part that needs them takes them.
+    heir = parts.find_where(part => part.size > 1)
+    while parts.pop() is some(members) {
+      var ruled_out = Set<Int>()
+      if parts.size == heir {
+        swap(edit ruled_out, edit group.ruled_out)
+      } else if members.size > 1 {
+        ruled_out = group.ruled_out
+      }
+
+      fork = if parts.is_empty() { group.fork } else { Fork { depth: group.depth, test } }
+      pending.push(Group { members, depth: group.depth + 1, fork, ruled_out })
     }
   }
 
@@ -231,7 +278,22 @@ fn Table.lay_out<E>(self, take whole: Group, choose: fn(edit Group) -> Int fails
 
 // Splits a tree by a test that all its rows have taken.
 pub fn Table.split_by(self, layout: Layout, test: Int) -> List<Layout> {
-  split(layout, layout.map(member => @rows[member.row][test]))
+  if top_fork(layout) is some(top) and top.test == test { return cut(layout, top) }
+  split(layout, layout.map(member => @known_outcome(member.row, test)))
+}
+
+// Returns the trees below a tree's top question. That's much quicker than `split`.
+fn cut(layout: Layout, top: Fork) -> List<Layout> {
+  var parts = List<Layout>(), start = 0
+  for at in 1..=layout.size {
+    if at < layout.size and layout[at].fork != top { continue }
+    var part = copy layout[start..at]
+    part[0].fork = none
+    parts.push(part)
+    start = at
+  }
+
+  parts
 }
 
 // Returns a tree for each outcome of a test, with just the rows that gave it. Two rows that become

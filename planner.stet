@@ -19,17 +19,14 @@ pub fn Planner.new(
   cost_of: pure fn(Test) -> Cost,
 ) -> Planner<Test, Outcome> {
   ids = current.ids()
-  var tests = Set<Test>(), outcomes = Set<Outcome>(), rows = List<Map<Int, Int>>()
-  for id in ids {
-    var row = Map<Int, Int>()
+  var tests = Set<Test>(), outcomes = Set<Outcome>(), table = Table.new(ids.size, [])
+  for row, id in ids {
     for test, outcome in current.outcomes(id) {
-      row[number_of(edit tests, test)] = number_of(edit outcomes, outcome)
+      number = test_number(edit tests, edit table, test, cost_of)
+      table.record(row, number, number_of(edit outcomes, outcome))
     }
-
-    rows.push(row)
   }
 
-  table = Table { rows, costs: tests.map(test => cost_of(test)) }
   paths = ids.map(id => current.path(id).map(test => number_of(edit tests, test)))
   best = table.search(table.layout_of(paths))
   Planner { ids, tests, outcomes, table, best }
@@ -44,8 +41,7 @@ pub fn Planner.explore<Test, Outcome, E>(
   budget: Cost,
   run: fn(Id, Test) -> Outcome fails E,
 ) -> Planner<Test, Outcome> fails E {
-  numbers = offered.map(test => number_of(edit @tests, test))
-  @table.costs = @tests.map(test => cost_of(test))
+  numbers = offered.map(test => test_number(edit @tests, edit @table, test, cost_of))
   var has_learned = false
   @table = explorer.explore(take @table, @best, numbers, budget, (row, test) => {
     has_learned = true
@@ -64,6 +60,18 @@ pub fn Planner.plan(take self) -> List<Addition<Test>> {
     id: @ids[member.row],
     separator: member.fork.map(fork => @tests.key_at(fork.test)),
   })
+}
+
+// Numbers a test, and adds it to the table if it's new.
+fn test_number<Test: Key + Copy + Owned>(
+  edit seen: Set<Test>,
+  edit table: Table,
+  test: Test,
+  cost_of: pure fn(Test) -> Cost,
+) -> Int {
+  number = number_of(edit seen, test)
+  if number == table.costs.size { table.add_test(cost_of(test)) }
+  number
 }
 
 fn number_of<T: Key + Copy + Owned>(edit seen: Set<T>, item: T) -> Int {

@@ -408,10 +408,11 @@ pub fn QuestionMap.explore<K, V, Test, Outcome, E>(
   offered: [Test],
   budget: Cost,
 ) -> ignorable Exploration fails E {
-  cost_before = @total_cost(cost_of)
+  path_costs = @tree.path_costs(cost_of)
+  cost_before = path_costs.sum()
 
   // Any entry that's asked a dearer test would do as well with the path that it has now.
-  dearest = @tree.dearest_path(cost_of)
+  dearest = path_costs.max() else 0
   allowed = Set.of(offered.filter(test => cost_of(test) < dearest))
 
   var runs = 0, spent: Cost = 0

@@ -219,18 +219,19 @@ pub fn Tree.path(self, id: Id) -> List<Test> {
   require @has(id)
   claim result == @path_of(id)
 
-  outcomes = @nodes.leaves[id].outcomes
-  var tests = List<Test>(), place: Place<Outcome> = :root
-  while @nodes.at(place) is some(:question(number)) {
-    invariant tests == @tests_above(place)
-    invariant is_on_route(@nodes.at(place), id, @nodes.route_of(id))
-    decreases @questions_below(place)
+  // Climbing is quicker than coming down, since it needn't look up the entry's outcomes.
+  var tests = List<Test>(), place = @nodes.leaves[id].place
+  while place is :branch(number, _) {
+    invariant @nodes.at(place) is not none
+    invariant @tests_above(place) + tests.reversed() == @path_of(id)
+    decreases @questions_above(place)
 
-    test = @nodes.questions[number].test
-    tests.push(test)
-    place = :branch(number, outcomes[test])
+    question = @nodes.questions[number]
+    tests.push(question.test)
+    place = question.place
   }
 
+  tests.reverse()
   tests
 }
 
@@ -247,14 +248,9 @@ pub fn Tree.total_cost(self, cost_of: pure fn(Test) -> Cost) -> i128 {
   total
 }
 
-// Returns what it costs to identify the dearest entry, or zero if there's none.
-pub fn Tree.dearest_path(self, cost_of: pure fn(Test) -> Cost) -> i128 {
-  var dearest: i128 = 0
-  for id, _ in @nodes.leaves {
-    dearest = max(dearest, @path(id).sum(test => i128(cost_of(test))))
-  }
-
-  dearest
+// Lists what it costs to identify each entry, oldest first.
+pub fn Tree.path_costs(self, cost_of: pure fn(Test) -> Cost) -> List<i128> {
+  @ids().map(id => @path(id).sum(test => i128(cost_of(test))))
 }
 
 // Returns the test at which the paths of two entries part.
