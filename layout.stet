@@ -7,6 +7,7 @@
 // cheap test first, even if the dear one that has to follow makes it needless. Both miss a question
 // that several later ones make needless, so pruning looks for those. Small groups are solved
 // exactly.
+import bitset { BitSet }
 import ./column { Column }
 import ./exact
 import ./tree { Cost }
@@ -195,8 +196,11 @@ fn Table.best_test_to_ask_first(self, edit group: Group, oddities: Oddities) -> 
 
 // Describes each test that separates some of a few rows, whose positions become bits.
 fn Table.splits(self, members: Layout, oddities: Oddities) -> List<exact.Split> {
-  var odd_tests = Set<Int>()
-  for member in members { odd_tests.extend(oddities[member.row]) }
+  var odd_tests = BitSet.new()
+  for member in members {
+    for test in oddities[member.row] { odd_tests.add(test) }
+  }
+
   var answers = Map<Int, Map<Int, Int>>()
   for bit, member in members {
     for test in @rows[member.row] {
