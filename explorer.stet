@@ -24,12 +24,19 @@ const drift = 0.1
 // Otherwise tests that are about as good would take turns, and each be run on most of the rows.
 const lead = 0.7
 
-type Explorer {
-  table: Table,
-  // What's left of the budget.
+// One test, to be run on one row.
+pub data Run { row: Int, test: Int }
+
+pub type Explorer {
+  // The runs that have been chosen and not yet handed out, and what they leave of the budget.
+  chosen: Deque<Run> = Deque(),
   left: Cost,
   // Each row's place in one shuffled order. Samples follow it, so a group reuses its parent's.
   ranks: List<Int>,
+  race: Race? = none,
+  // The groups that are waiting for a race, and how many rows they have.
+  pending: Heap<Group> = Heap(),
+  pending_rows: Int = 0,
 }
 
 // How many bits of information a test is thought to give. At first, it's taken to halve a group.
@@ -45,122 +52,152 @@ type Group {
   unpaid: Int = 0,
 }
 
-// Returns the table with the outcomes that it chose to get from `run(row, test)`.
-pub fn explore<E>(
-  take table: Table,
-  start: Layout,
-  offered: [Int],
-  budget: Cost,
-  run: fn(Int, Int) -> Int fails E,
-) -> Table fails E {
+// A test in a race. `at` is its position in the group's guesses, which held `prior` at the start.
+type Runner { at: Int, prior: Guess, has_run: Bool = true }
+
+type Race {
+  group: Group,
+  // The group's rows, shuffled.
+  rows: List<Int>,
+  // The group's own first question, which wins if nothing seems better.
+  holder: Guess,
+  runners: List<Runner> = [],
+  // The test that was run last.
+  leader: Int? = none,
+}
+
+// `start` is the cheapest tree that's known.
+pub fn Explorer.new(table: Table, start: Layout, offered: [Int], budget: Cost) -> Explorer {
   rows = List.filled_by(start.size, row => row)
   var ranks = copy rows, rng = random.new(0)
   rng.shuffle(edit ranks)
-  var explorer = Explorer { table, left: budget, ranks }
+  var explorer = Explorer { left: budget, ranks }
 
   // With every outcome, the search is sure to find the cheapest tree for a few rows.
-  runs_all =
-    rows.size <= exact.max_rows and offered.sum(test => explorer.price(test, rows)) <= budget
+  runs_all = rows.size <= exact.max_rows and offered.sum(test => price(table, test, rows)) <= budget
   for test in offered {
-    if runs_all or explorer.table.costs[test] == 0 { explorer.fill(test, rows, run) }
+    if runs_all or table.costs[test] == 0 { explorer.choose(table, test, rows) }
   }
 
   if not runs_all {
-    explorer.grow(start, offered.map(test => Guess { test }), run)
+    guesses = offered.map(test => Guess { test })
+    explorer.add(Group { members: start, mean_cost: mean_cost(table, start), guesses })
   }
 
-  explorer.table
+  explorer
 }
 
-fn Explorer.grow<E>(
-  edit self,
-  start: Layout,
-  guesses: List<Guess>,
-  run: fn(Int, Int) -> Int fails E,
-) fails E {
-  whole = Group { members: start, mean_cost: @mean_cost(start), guesses }
-  var pending = Heap.of([whole], is_more_urgent), pending_rows = start.size
-  while guesses.any(guess => @table.costs[guess.test] <= @left)
-      and pending.pop(is_more_urgent) is some(next) {
-    var group = next
-    share = F64(@left) * F64(group.members.size) / F64(pending_rows)
-    pending_rows -= group.members.size
-    test = @race(edit group, share, run)
-    for members in take @table.split_by(group.members, test) {
-      if members.size == 1 { continue }
-      pending_rows += members.size
-      mean_cost = @mean_cost(members)
-      has_paid = F64(@table.costs[test]) + mean_cost < group.mean_cost
-      unpaid = if has_paid { 0 } else { group.unpaid + 1 }
-      pending.push(Group { members, mean_cost, guesses: group.guesses, unpaid }, is_more_urgent)
+// Returns the next run to make, whose outcome has to be in the table before the next call.
+pub fn Explorer.next_run(edit self, table: Table) -> Run? {
+  while @chosen.is_empty() {
+    if @race.take() is some(race) {
+      @continue_race(table, race)
+    } else {
+      group = try @pending.pop(is_more_urgent)
+      if group.guesses.all(guess => table.costs[guess.test] > @left) { return none }
+      @start_race(table, group)
     }
   }
+
+  @chosen.pop_front()
 }
 
-fn Explorer.mean_cost(self, members: Layout) -> F64 {
-  F64(@table.cost(members)) / F64(members.size)
+fn Explorer.add(edit self, take group: Group) {
+  @pending_rows += group.members.size
+  @pending.push(group, is_more_urgent)
 }
 
 // The dearest rows have the most to gain. But several cheap tests only replace a dear one once the
 // last of them is in place, so what's been started is finished first.
 fn is_more_urgent(a: Group, b: Group) -> Bool { (a.unpaid, a.mean_cost) > (b.unpaid, b.mean_cost) }
 
-// Returns the test to ask a group, which all its rows have taken by then, and updates its guesses.
-// `share` is the part of the budget that's meant for this group and those below it.
-fn Explorer.race<E>(
-  edit self,
-  edit group: Group,
-  share: F64,
-  run: fn(Int, Int) -> Int fails E,
-) -> Int fails E {
+fn mean_cost(table: Table, members: Layout) -> F64 { F64(table.cost(members)) / F64(members.size) }
+
+// Enters each test that could lower a group's cost, and gives it a trial if the budget allows.
+fn Explorer.start_race(edit self, table: Table, take group: Group) {
   var rows = group.members.map(member => member.row)
   rows.sort_by_int(row => @ranks[row])
-  priors = copy group.guesses
 
-  // For its trial, each test gets an equal part of the share, at each level that's left to grow.
-  allowance = share / F64(priors.size) / F64(rows.size).log2()
-  var runners = List<Int>()
-  for at, prior in priors {
-    cost = F64(@table.costs[prior.test])
-    if cost >= group.mean_cost or not @can_afford(prior.test, rows) { continue }
-    untried = rows.first_items(trial_size).filter(row => @table.outcome(row, prior.test) is none)
-    @fill(prior.test, untried.first_items((allowance / cost).to_int_clamped(0, trial_size)), run)
-    group.guesses[at] = @revise(prior, rows)
-    runners.push(at)
+  // The group's share of the budget is spread over the tests, and the levels that are left to grow.
+  share = F64(@left) * F64(rows.size) / F64(@pending_rows)
+  allowance = share / F64(group.guesses.size) / F64(rows.size).log2()
+  @pending_rows -= rows.size
+
+  var runners = List<Runner>()
+  for at, prior in group.guesses {
+    cost = F64(table.costs[prior.test])
+    if cost >= group.mean_cost or not @can_afford(table, prior.test, rows) { continue }
+    untried = rows.first_items(trial_size).filter(row => table.outcome(row, prior.test) is none)
+    count = (allowance / cost).to_int_clamped(0, trial_size)
+    @choose(table, prior.test, untried.first_items(count))
+    runners.push(Runner { at, prior })
   }
 
-  holder = @revise(Guess { test: layout.first_test(group.members) }, rows)
-  var leader: Int? = none
-  loop {
-    runners.retain(at => @is_better(group.guesses[at], holder))
-    at = runners.min_by(at => {
-      @cost_per_bit(group.guesses[at]) * if at == leader { lead } else { 1.0 }
-    }) else return holder.test
+  holder = revise(table, Guess { test: layout.first_test(group.members) }, rows)
+  @race = Race { group, rows, holder, runners }
+}
 
-    leader = at
-    test = priors[at].test
-    known = @sample(test, rows).size
-    if known == rows.size { return test }
-    if @can_afford(test, rows) {
-      wanted = if known < trusted_size { max(2, 2 * known) } else { rows.size }
-      @fill(test, rows.first_items(wanted), run)
-      group.guesses[at] = @revise(priors[at], rows)
-    } else {
-      runners.retain(other => other != at)
+// Doubles the leader's sample, or ends the race if all the rows have taken the test that leads.
+fn Explorer.continue_race(edit self, table: Table, take race: Race) {
+  race.update(table)
+  test = race.best_test(table)
+  known = sample_of(table, test, race.rows).size
+  if known == race.rows.size { return @ask(table, race.group, test) }
+
+  if @can_afford(table, test, race.rows) {
+    wanted = if known < trusted_size { max(2, 2 * known) } else { race.rows.size }
+    @choose(table, test, race.rows.first_items(wanted))
+    for edit runner in race.runners { runner.has_run = runner.prior.test == test }
+  } else {
+    race.runners.retain(runner => runner.prior.test != test)
+  }
+
+  race.leader = test
+  @race = race
+}
+
+// Takes in the latest runs, and drops the tests that seem no better than the holder.
+fn Race.update(edit self, table: Table) {
+  for edit runner in @runners {
+    if runner.has_run {
+      @group.guesses[runner.at] = revise(table, runner.prior, @rows)
     }
+
+    runner.has_run = false
+  }
+
+  @runners.retain(runner => {
+    guess = @group.guesses[runner.at]
+    guess.bits > 0.0 and cost_per_bit(table, guess) < cost_per_bit(table, @holder)
+  })
+}
+
+fn Race.best_test(self, table: Table) -> Int {
+  best = @runners.min_by(runner => {
+    guess = @group.guesses[runner.at]
+    cost_per_bit(table, guess) * if guess.test == @leader { lead } else { 1.0 }
+  })
+
+  best?.prior.test else @holder.test
+}
+
+fn cost_per_bit(table: Table, guess: Guess) -> F64 { F64(table.costs[guess.test]) / guess.bits }
+
+// Splits a group by the test that won its race.
+fn Explorer.ask(edit self, table: Table, group: Group, test: Int) {
+  for members in take table.split_by(group.members, test) {
+    if members.size == 1 { continue }
+    cost = mean_cost(table, members)
+    has_paid = F64(table.costs[test]) + cost < group.mean_cost
+    unpaid = if has_paid { 0 } else { group.unpaid + 1 }
+    @add(Group { members, mean_cost: cost, guesses: group.guesses, unpaid })
   }
 }
-
-fn Explorer.is_better(self, guess: Guess, other: Guess) -> Bool {
-  guess.bits > 0.0 and @cost_per_bit(guess) < @cost_per_bit(other)
-}
-
-fn Explorer.cost_per_bit(self, guess: Guess) -> F64 { F64(@table.costs[guess.test]) / guess.bits }
 
 // Revises a guess from a larger group, by what's recorded for these shuffled rows.
-fn Explorer.revise(self, prior: Guess, rows: [Int]) -> Guess {
+fn revise(table: Table, prior: Guess, rows: [Int]) -> Guess {
   test = prior.test
-  sample = @sample(test, rows)
+  sample = sample_of(table, test, rows)
   counts = tally(sample)
   seen = information(counts, rows.size)
   if sample.size == rows.size { return Guess { test, bits: seen } }
@@ -181,7 +218,7 @@ fn Explorer.revise(self, prior: Guess, rows: [Int]) -> Guess {
 
   // The rows that happen to have taken a test are no fair sample, but it gives what they show.
   window = rows.first_items(trusted_size)
-  known = window.filter_map(row => @table.outcome(row, test))
+  known = window.filter_map(row => table.outcome(row, test))
   shown = information(tally(known), known.size) * F64(known.size) / F64(window.size)
   Guess { test, bits: max(blended, shown) }
 }
@@ -211,27 +248,27 @@ fn information(counts: [Int], size: Int) -> F64 {
 }
 
 // Returns the outcomes of the rows before the first that hasn't taken a test.
-fn Explorer.sample(self, test: Int, rows: [Int]) -> List<Int> {
+fn sample_of(table: Table, test: Int, rows: [Int]) -> List<Int> {
   var outcomes = List<Int>()
-  for row in rows { outcomes.push(@table.outcome(row, test) else break) }
+  for row in rows { outcomes.push(table.outcome(row, test) else break) }
   outcomes
 }
 
 // Whether the budget covers a test for all these rows. It only counts them if it has to.
-fn Explorer.can_afford(self, test: Int, rows: [Int]) -> Bool {
-  i128(@table.costs[test]) * rows.size <= @left or @price(test, rows) <= @left
+fn Explorer.can_afford(self, table: Table, test: Int, rows: [Int]) -> Bool {
+  i128(table.costs[test]) * rows.size <= @left or price(table, test, rows) <= @left
 }
 
 // Returns what it would cost to run a test on each of these rows that hasn't taken it.
-fn Explorer.price(self, test: Int, rows: [Int]) -> i128 {
-  i128(@table.costs[test]) * rows.count(row => @table.outcome(row, test) is none)
+fn price(table: Table, test: Int, rows: [Int]) -> i128 {
+  i128(table.costs[test]) * rows.count(row => table.outcome(row, test) is none)
 }
 
-// Runs a test on each of these rows that hasn't taken it. The budget has to cover that.
-fn Explorer.fill<E>(edit self, test: Int, rows: [Int], run: fn(Int, Int) -> Int fails E) fails E {
+// Chooses to run a test on each of these rows that hasn't taken it. The budget has to cover that.
+fn Explorer.choose(edit self, table: Table, test: Int, rows: [Int]) {
   for row in rows {
-    if @table.outcome(row, test) is not none { continue }
-    @left -= @table.costs[test]
-    @table.record(row, test, run(row, test))
+    if table.outcome(row, test) is not none { continue }
+    @left -= table.costs[test]
+    @chosen.push_back(Run { row, test })
   }
 }

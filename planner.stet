@@ -1,6 +1,6 @@
 // Proposes a cheaper shape for a tree. It numbers the caller's tests and outcomes, so that the
 // search doesn't have to hash or copy them.
-import ./explorer
+import ./explorer { Explorer }
 import ./layout { Layout, Table }
 import ./tree { Addition, Cost, Id, Tree }
 
@@ -32,25 +32,31 @@ pub fn Planner.new(
   Planner { ids, tests, outcomes, table, best }
 }
 
-// Gets some missing outcomes of the offered tests from `run`, and searches again. That starts from
-// the best shape so far, since a search with more outcomes can otherwise end with a dearer one.
-pub fn Planner.explore<Test, Outcome, E>(
-  take self,
+// Returns an explorer that chooses runs of the offered tests, within a budget.
+pub fn Planner.explorer(
+  edit self,
   offered: Set<Test>,
   cost_of: pure fn(Test) -> Cost,
   budget: Cost,
-  run: fn(Id, Test) -> Outcome fails E,
-) -> Planner<Test, Outcome> fails E {
+) -> Explorer {
   numbers = offered.map(test => test_number(edit @tests, edit @table, test, cost_of))
-  var has_learned = false
-  @table = explorer.explore(take @table, @best, numbers, budget, (row, test) => {
-    has_learned = true
-    number_of(edit @outcomes, run(@ids[row], @tests.key_at(test)))
-  })
-
-  if has_learned { @best = @table.search(@best) }
-  self
+  Explorer.new(@table, @best, numbers, budget)
 }
+
+// Returns the explorer's next run. Give its outcome to `learn` before asking for another.
+pub fn Planner.next_run(self, edit explorer: Explorer) -> (Id, Test)? {
+  run = try explorer.next_run(@table)
+  (@ids[run.row], @tests.key_at(run.test))
+}
+
+pub fn Planner.learn(edit self, id: Id, test: Test, outcome: Outcome) {
+  row = @ids.partition_point(each => each < id)
+  @table.record(row, number_of(edit @tests, test), number_of(edit @outcomes, outcome))
+}
+
+// Searches with what it has learned. That starts from the best shape so far, since a search with
+// more outcomes can otherwise end with a dearer one.
+pub fn Planner.search_again(edit self) { @best = @table.search(@best) }
 
 // Returns the additions that would grow the proposed tree from nothing.
 pub fn Planner.plan(take self) -> List<Addition<Test>> {

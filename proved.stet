@@ -1,7 +1,7 @@
 // A function that takes a closure is only proved for the closures that something gives it. These
 // calls give it ones that can answer in any way, or fail, and then ones that wait on a port. Users
 // can't import this file.
-import ./questionmap { Cost, Id, Insertion, NotSeparating, QuestionMap, Verdict }
+import ./questionmap { Cost, Exploration, Id, Insertion, NotSeparating, QuestionMap, Verdict }
 import ./tree
 
 // A device is a table of its outcomes, and fails the tests that aren't in it.
@@ -41,6 +41,15 @@ pub fn reorganize(edit map: Devices, costs: Map<Int, Cost>) -> Bool {
   map.reorganize(test => costs.get(test) else 0)
 }
 
+pub fn explore(
+  edit map: Devices,
+  costs: Map<Int, Cost>,
+  offered: [Int],
+  budget: Cost,
+) -> Exploration {
+  map.explore(test => costs.get(test) else 0, run, offered, budget)
+}
+
 // A map that started empty, after any calls that were all given the same `run`.
 pub type Shelf { map: Devices }
   // Every recorded outcome is what that entry's key answers.
@@ -67,6 +76,15 @@ pub fn Shelf.remove(edit self, id: Id) -> (Device, Int)? { remove(edit @map, id)
 pub fn Shelf.record(edit self, id: Id, test: Int) -> Int? { record(edit @map, id, test) }
 pub fn Shelf.survey(edit self, test: Int) { survey(edit @map, test) }
 pub fn Shelf.reorganize(edit self, costs: Map<Int, Cost>) -> Bool { reorganize(edit @map, costs) }
+
+pub fn Shelf.explore(
+  edit self,
+  costs: Map<Int, Cost>,
+  offered: [Int],
+  budget: Cost,
+) -> Exploration {
+  explore(edit @map, costs, offered, budget)
+}
 
 // A stored key always finds its own entry.
 pub fn Shelf.find_stored_key(self, id: Id) -> Id? {
@@ -206,6 +224,50 @@ pub fn remote_survey(edit map: Remote, test: Int) {
   }
 
   map.survey(test, run_in_lab)
+}
+
+pub fn remote_explore(
+  edit map: Remote,
+  costs: Map<Int, Cost>,
+  offered: [Int],
+  budget: Cost,
+) -> Exploration {
+  // No run starts unless the budget covers it, and the report is of the lab's own calls.
+  claim before Lab.run(_, test) { spent_in_lab(costs) + price(costs, test) <= budget }
+  claim if succeeds {
+    result.runs == Lab.run.calls.size and result.spent == spent_in_lab(costs)
+  }
+
+  claim before Lab.run(_, test) { offered.has(test) }
+  claim before Lab.run(_, test) {
+    any id in (old map).ids() {
+      price(costs, test) < (old map).path_of(id).sum(each => price(costs, each))
+    }
+  }
+
+  claim before Lab.run(name, test) {
+    any id: Id {
+      (old map).key(id) == name and (old map).outcome(id, test) is none
+    }
+  }
+
+  claim fails == run_in_lab failed _
+  claim every id: Id { gains_only_lab_answers(map, id, old map) }
+
+  // Every answer is kept, even if a later run fails.
+  claim every Lab.run(name, test) returned answer {
+    if answer is :gave(outcome) {
+      any id: Id { map.key(id) == name and map.outcome(id, test) == outcome }
+    }
+  }
+
+  map.explore(test => price(costs, test), run_in_lab, offered, budget)
+}
+
+fn price(costs: Map<Int, Cost>, test: Int) -> Cost { costs.get(test) else 0 }
+
+spec fn spent_in_lab(costs: Map<Int, Cost>) -> Int {
+  Lab.run.calls.sum(call => price(costs, call.args.test))
 }
 
 // Whether each outcome that an entry didn't have before is one that the lab gave for its key.

@@ -11,7 +11,7 @@
 pub module
 
 import ./planner { Planner }
-import ./tree { Tree, Walk }
+import ./tree { Addition, Tree, Walk }
 
 // Refers to an entry, and finds nothing once that entry is removed. Use it only with the map that
 // gave it out, since another would take it for one of its own.
@@ -334,6 +334,7 @@ pub fn QuestionMap.record<K, V, Test, Outcome, E>(
   claim @keeps(id, old self)
   claim @gains_only_answers(id, old self, run)
   claim every each: Id { @path_of(each) == (old self).path_of(each) }
+  claim @tree.ids() == (old self).tree.ids()
   claim every other: Id { other == id or @is_same_entry(other, old self) }
   claim every other: Test {
     other == test or @outcome(id, other) == (old self).outcome(id, other)
@@ -408,29 +409,75 @@ pub fn QuestionMap.explore<K, V, Test, Outcome, E>(
   offered: [Test],
   budget: Cost,
 ) -> ignorable Exploration fails E {
+  claim every id: Id { @keeps(id, old self) }
+  claim every id: Id { @gains_only_answers(id, old self, run) }
+  claim if succeeds {
+    result.spent <= budget and result.cost_after <= result.cost_before
+  }
+
+  claim if succeeds { result.cost_before == (old self).cost_of_paths(cost_of) }
+  claim if succeeds { result.cost_after == @cost_of_paths(cost_of) }
+
+  // The tree only changes if the total falls.
+  claim if fails or result.cost_after == result.cost_before {
+    every id: Id { @path_of(id) == (old self).path_of(id) }
+  }
+
   path_costs = @tree.path_costs(cost_of)
   cost_before = path_costs.sum()
+  prove cost_before == @cost_of_paths(cost_of)
 
   // Any entry that's asked a dearer test would do as well with the path that it has now.
   dearest = path_costs.max() else 0
   allowed = Set.of(offered.filter(test => cost_of(test) < dearest))
 
+  (plan, runs, spent) = @run_for_planner(cost_of, run, allowed, budget)
+  prove every id: Id {
+    @tree.cost_of_path(id, cost_of) == (old self).tree.cost_of_path(id, cost_of)
+  }
+
+  prove @tree.cost_of_paths(cost_of) == cost_before
+  prove @cost_of_paths(cost_of) == cost_before
+  proposed = @tree.regrown(plan)
+  cost_after = min(proposed.total_cost(cost_of), cost_before)
+  if cost_after < cost_before { @tree = proposed }
+  Exploration { runs, spent, cost_before, cost_after }
+}
+
+// Makes the runs that the planner asks for. Returns its plan, the number of runs and their cost.
+fn QuestionMap.run_for_planner<K, V, Test, Outcome, E>(
+  edit self,
+  cost_of: pure fn(Test) -> Cost,
+  run: fn(K, Test) -> Outcome fails E,
+  allowed: Set<Test>,
+  budget: Cost,
+) -> (List<Addition<Test>>, Int, Cost) fails E {
+  claim every id: Id { @keeps(id, old self) }
+  claim every id: Id { @gains_only_answers(id, old self, run) }
+  claim every id: Id { @path_of(id) == (old self).path_of(id) }
+  claim @tree.ids() == (old self).tree.ids()
+  claim if succeeds { result.2 <= budget }
+
   var runs = 0, spent: Cost = 0
-  planner = Planner.new(@tree, cost_of).explore(allowed, cost_of, budget, (id, test) => {
+  var planner = Planner.new(@tree, cost_of)
+  var explorer = planner.explorer(allowed, cost_of, budget)
+  while planner.next_run(edit explorer) is some((id, test)) {
+    invariant every each: Id { @keeps(each, old self) }
+
     // The planner isn't proved, so each run that it asks for is checked first.
     if not allowed.has(test) or @outcome(id, test) is not none or cost_of(test) > budget - spent {
       panic("the planner asked for a run that isn't allowed")
     }
 
+    prove @keeps(id, old self) and (old self).outcome(id, test) is none
     runs += 1
     spent += cost_of(test)
-    @record(id, test, run) else panic("the planner only knows the map's own entries")
-  })
+    outcome = @record(id, test, run) else panic("the planner only knows the map's own entries")
+    planner.learn(id, test, outcome)
+  }
 
-  proposed = @tree.regrown(planner.plan())
-  cost_after = min(proposed.total_cost(cost_of), cost_before)
-  if cost_after < cost_before { @tree = proposed }
-  Exploration { runs, spent, cost_before, cost_after }
+  if runs > 0 { planner.search_again() }
+  (planner.plan(), runs, spent)
 }
 
 // The claims above are written in terms of these definitions, which are never compiled.

@@ -221,6 +221,7 @@ pub fn Tree.path(self, id: Id) -> List<Test> {
 
   // Climbing is quicker than coming down, since it needn't look up the entry's outcomes.
   var tests = List<Test>(), place = @nodes.leaves[id].place
+  prove @nodes.place_of(:leaf(id)) == place
   while place is :branch(number, _) {
     invariant @nodes.at(place) is not none
     invariant @tests_above(place) + tests.reversed() == @path_of(id)
@@ -229,6 +230,7 @@ pub fn Tree.path(self, id: Id) -> List<Test> {
     question = @nodes.questions[number]
     tests.push(question.test)
     place = question.place
+    prove @nodes.place_of(:question(number)) == place
   }
 
   tests.reverse()
@@ -250,6 +252,10 @@ pub fn Tree.total_cost(self, cost_of: pure fn(Test) -> Cost) -> i128 {
 
 // Lists what it costs to identify each entry, oldest first.
 pub fn Tree.path_costs(self, cost_of: pure fn(Test) -> Cost) -> List<i128> {
+  claim result.size == @ids().size
+  claim every at, id in @ids() { result[at] == @cost_of_path(id, cost_of) }
+  claim result.sum() == @cost_of_paths(cost_of)
+
   @ids().map(id => @path(id).sum(test => i128(cost_of(test))))
 }
 
@@ -431,6 +437,7 @@ pub fn Tree.record(edit self, id: Id, take test: Test, take outcome: Outcome) {
 
   claim every other: Id { other == id or @is_same_entry(other, old self) }
   claim every each: Id { @path_of(each) == (old self).path_of(each) }
+  claim @ids() == (old self).ids()
 
   @nodes.leaves[id].outcomes[test] = outcome
 }
