@@ -1,4 +1,5 @@
-// Compares reorganized trees with the cheapest ones, which it finds by trying every tree.
+// Compares reorganized and explored trees with the cheapest ones, which it finds by trying every
+// tree.
 import questionmap { Cost, Exploration, QuestionMap }
 import random
 
@@ -127,6 +128,17 @@ test "exploring never ends dearer than reorganizing alone, and makes the same ru
 
   // Offering a test twice is like offering it once.
   expect explored(before, costs, offered + offered, budget) == (total, runs)
+}
+
+test "exploring keeps to its budget, however large or small the numbers are" (seed: u32) {
+  var rng = random.new(seed)
+  before = worn_map(edit rng, 2 + Int(seed % 60))
+  amounts: List<Cost> = [0, 1, 3, 1 << 53, 1 << 56, 1 << 62, Int.max_value() - 1, Int.max_value()]
+  costs = List.filled_by(test_count, _ => amounts[rng.below(amounts.size)])
+  budget = amounts[rng.below(amounts.size)]
+  (total, runs) = explored(before, costs, List.filled_by(test_count, test => test), budget)
+  expect runs.sum(run => i128(costs[run.1])) <= budget and Set.of(runs).size == runs.size
+  expect total <= before.total_cost(test => costs[test])
 }
 
 // Returns the total cost after exploring, and the runs that were made.
