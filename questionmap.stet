@@ -462,13 +462,14 @@ fn QuestionMap.run_for_planner<K, V, Test, Outcome, E>(
   var planner = Planner.new(@tree, cost_of)
   var explorer = planner.explorer(allowed, cost_of, budget)
   while planner.next_run(edit explorer) is some((id, test)) {
-    invariant every each: Id { @keeps(each, old self) }
+    invariant every each: Id { @keeps(each, old self) }  // Records are only ever added.
 
     // The planner isn't proved, so each run that it asks for is checked first.
     if not allowed.has(test) or @outcome(id, test) is not none or cost_of(test) > budget - spent {
       panic("the planner asked for a run that isn't allowed")
     }
 
+    // So an outcome that's missing now was missing when the call began.
     prove @keeps(id, old self) and (old self).outcome(id, test) is none
     runs += 1
     spent += cost_of(test)
