@@ -60,13 +60,51 @@ A `QuestionMap<K, V, Test, Outcome>` can own any keys and values. Tests and outc
 | `record(id, test, run)`, `survey(test, run)` | Records a further test for one entry, or for all, unless it's recorded already. |
 | `total_cost(cost_of)` | Adds up the cost of identifying each entry once. A cost is an Int, zero or more. |
 | `reorganize(cost_of)` | Looks for a tree with a lower total cost, and returns whether it adopted one. |
+| `explore(cost_of, run, offered, budget)` | Runs the missing outcomes that look worthwhile, within a budget, and reorganizes. Returns its `runs`, what it `spent`, and the total `cost_before` and `cost_after`. |
 | `path(id)`, `outcome(id, test)` | The tests that identify an entry, and what it answered. |
 | `tests()` | Lists each test that's recorded for some entry, once. |
 | `get(id)`, `key(id)`, `has(id)`, `ids()`, `size()` | Read the entries. `get` can also edit a value in place. |
 
-`reorganize` runs no tests. It can only ask a test where every entry below has taken it, so `survey` the tests that you'd like it to consider. At any size, it leaves no question that costs something if the later tests on its entries' paths could tell them apart. It finds the cheapest tree for up to twelve entries. Beyond that it's a heuristic, **with no bound on how far over the cheapest it can be.** It found the cheapest for seven in ten random maps of up to 50 entries. For 20,000 of up to 24 entries, with removals and partly recorded tests, it found the cheapest 96% of the time, was more than 10% over 22 times, and was 20% over at worst. It can do far worse where only some entries have taken a test: in one map of 100, a single entry that missed a cheap test leaves the total at 25 times the cheapest, until that test is surveyed.
+`reorganize` runs no tests. It can only ask a test where every entry below has taken it, so `survey` the tests that you'd like it to consider, or let `explore` choose. At any size, it leaves no question that costs something if the later tests on its entries' paths could tell them apart. It finds the cheapest tree for up to twelve entries. Beyond that it's a heuristic, **with no bound on how far over the cheapest it can be.** It found the cheapest for seven in ten random maps of up to 50 entries. For 20,000 of up to 24 entries, with removals and partly recorded tests, it found the cheapest 96% of the time, was more than 10% over 22 times, and was 20% over at worst. It can do far worse where only some entries have taken a test: in one map of 100, a single entry that missed a cheap test leaves the total at 25 times the cheapest, until that test is surveyed or explored.
 
 A lookup runs one test for each level of the tree, and the tree is only as balanced as your tests are. Each entry keeps an outcome for every level above it, so tests that each pick out one entry take quadratic memory. With 100,000 entries, inserting one took about 2 µs apart from its tests, and reorganizing around 32 surveyed tests took 20 s (bench/main.stet). **`reorganize` is slow on a deep tree with many recorded tests,** since each of its passes tries every test on every entry at every level. Where each test picks out one entry and all are surveyed, it took 25 s for 500 entries, and 7 minutes for 1,000.
+
+## Exploring
+
+A freshly grown map seldom gains from `reorganize`, since its entries have taken only the tests on their own paths, and surveying every test can cost far more than it saves. `explore` chooses the runs for you, within a budget in the costs' unit. With `run` and `judge` from above:
+
+```stet
+fn passes_from(score: Int, mark: Int) -> Char { if score >= mark { 'P' } else { 'F' } }
+
+fn main() {
+  var marks = QuestionMap<Grader, Int, Int, Char>.new()
+  for mark in 0..=100 { _ = marks.find_or_insert(passes_from(_, mark), mark, run, judge) }
+
+  // Each test costs 1. This offers the ones that the map knows, and spends at most 1,500.
+  done = marks.explore(_ => 1, run, marks.tests(), 1500)
+  Console.print("{done.runs} runs took the total from {done.cost_before} to {done.cost_after}.")
+}
+```
+
+It prints `758 runs took the total from 5150 to 712.` Surveying those tests would take 4,950 runs, and give 680.
+
+- It runs only tests that you offer, which may be new to the map. The new tree may use any recorded test.
+- It never runs a test that's recorded for that entry, so a second call builds on the first. Nor does it run one that costs as much as the dearest path did.
+- It needn't spend the whole budget, and a test that costs nothing fits any. Every outcome is kept, even if no cheaper tree turns up.
+- The tree changes only if the total falls, and never ends dearer than `reorganize` alone would have left it.
+- If a run fails, the failure reaches you. The outcomes before it are kept, and every path is as it was.
+- The same calls always make the same runs.
+
+With up to twelve entries, and a budget that covers every missing outcome that it may run, it finds the cheapest tree over the recorded and offered tests. Otherwise it judges each test by a sample of the entries, so **its runs aren't always the best ones,** and a budget can be spent with nothing gained. This is the total cost on drawn maps of 1,000 entries, with 32 offered tests that cost from 1 to 20 (bench/explore.stet):
+
+| The map, as it was grown | Before | With a tenth of a survey's cost | With a third | After a survey | What the survey costs |
+|-|-:|-:|-:|-:|-:|
+| Balanced: each test is a coin toss | 106,982 | 48,853 | 42,654 | 40,999 | 248,018 |
+| Lopsided: most tests pick out few entries | 118,547 | 82,201 | 73,593 | 70,096 | 236,951 |
+| Wide: one test, which costs 300, names every entry | 300,000 | 183,054 | 43,198 | 40,988 | 355,000 |
+| Chain: "is it the stored key?" for each entry | 5,226,843 | 52,819 | 41,270 | 38,411 | 355,000 |
+
+With 10,000 entries, its own work took under 2 s for the first three shapes. For the chain, which has 50 million recorded outcomes, it took about 20 s, and the program 5.5 GB. **It's never quicker than `reorganize`,** which it has to match. So it took 100 s for such a chain after 32 tests that each pick out one entry had been surveyed.
 
 ## What's proved
 
@@ -86,21 +124,30 @@ A lookup runs one test for each level of the tree, and the tree is only as balan
 
 **The records**
 - After any calls, every recorded outcome is what that entry's key answers, and a stored key finds its own entry if you confirm it. †
-- With a `run` that waits on a port, each outcome that an insertion, `record` or `survey` keeps is an answer that the port gave for that entry's key and that test.
+- With a `run` that waits on a port, each outcome that an insertion, `record`, `survey` or `explore` keeps is an answer that the port gave for that entry's key and that test.
 - `record` runs its test only if that isn't recorded, keeps the answer that it got, and changes nothing if it fails. Neither it nor `survey` changes a path.
 - No call loses or changes another entry's key, value or recorded outcomes.
 - No id is given out twice. `ids` lists each entry once, and `size` counts them.
+- `tests` lists each test that's recorded for some entry, once, and no others.
+
+**Exploring**
+- The report has the number of runs that were made, what they cost, and the total cost before and after.
+- The total never rises. If it doesn't fall, or a run fails, every path is as it was.
+- No entry or recorded outcome is lost or changed, and every answer that a run gave is kept, even if a later run fails. The call fails exactly when a run does.
 
 **Where the proofs stop**
 - They're checked for integer tests and outcomes (proved.stet), and in part for the types in the demo and the benchmark. Other types and closures aren't covered until you put a claim on a function of yours that calls the map.
 - The lines marked † take `run` and `judge` to be functions with no effects, which may fail. The others are also proved for ones that wait on a port, which may time out, be canceled or change its answers.
-- `candidate`, `find`, `record`, `survey`, `remove`, `path` and `separator` are proved not to panic, if your closures don't. So is `find_or_insert`, until its counters overflow after 2^63 insertions. For `total_cost` and `reorganize`, the proofs are about the calls that don't panic.
-- Nothing is proved of the search for a cheaper tree. A `reorganize` that never found one would pass every proof.
+- `candidate`, `find`, `record`, `survey`, `remove`, `path` and `separator` are proved not to panic, if your closures don't. So is `find_or_insert`, until its counters overflow after 2^63 insertions. For `tests`, `total_cost`, `reorganize` and `explore`, the proofs are about the calls that don't panic.
+- Nothing is proved of the search for a cheaper tree, or of which runs are worthwhile. A `reorganize` that never found one, or an `explore` that ran nothing, would pass every proof.
 
-**Checked on every call:** that a proposed tree identifies every entry. `reorganize` would panic, and keep the old tree, if one didn't.
+**Checked on every call**
+- That a proposed tree identifies every entry. `reorganize` or `explore` would panic, and keep the old tree, if one didn't.
+- That each of `explore`'s runs fits the budget, is of an offered test that costs less than the dearest path did, and isn't recorded for that entry. It would panic before starting one that broke those rules. It's proved that no run goes round the check.
 
 **Only tested,** mostly against a plain list and an exhaustive search (tests/):
 - How cheap a tree `reorganize` finds, and that it drops the questions that later ones make needless.
-- That `total_cost` and `reorganize` don't panic.
+- How cheap a tree `explore` finds, that it leaves no such question either, that it does no worse than `reorganize`, and that it makes the same runs each time. Scripts in test/ and slow/ time it.
+- That `tests`, `total_cost`, `reorganize` and `explore` don't panic.
 - That a lookup runs its tests in the order that `path` lists them, and that an insertion or a survey never runs a recorded test again on its entry.
 - The lines marked †, when `run` and `judge` wait on a port. Those tests also cut each wait short, lose and delay calls, and look items up from several tasks at once.
