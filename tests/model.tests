@@ -1,6 +1,5 @@
 // Runs generated steps through the package's public calls, beside a plain list of entries, and
 // checks the rules in NOTES.md after each one.
-import arrays
 import questionmap { Cost, Exploration, Id, NotSeparating, QuestionMap }
 
 // A device is its answers to four tests. Each has three outcomes, so devices often overlap.
@@ -23,7 +22,7 @@ type Step =
   | explore([Price; 4], List<Probe>, u8, u8)
 
 // A budget buys from none to all of the missing outcomes at these prices.
-type Price = Int where 0 <= it < 10
+type Price = u8 where it < 10
 
 data Stored { id: Id, device: Device, value: u8 }
 
@@ -93,7 +92,8 @@ fn World.insert(edit self, device: Device, value: u8, supply: fn(Device) -> Prob
 
 data Unplugged {}
 
-fn World.explore(edit self, costs: [u8; 4], offered: [Probe], budget: u8, good_runs: u8) {
+fn World.explore(edit self, prices: [Price; 4], offered: [Probe], budget: u8, good_runs: u8) {
+  costs: [u8; 4] = [prices[0], prices[1], prices[2], prices[3]]
   before = copy @map
   cost_before = @spent(costs)
   dearest = @stored.map(each => @asked(each).sum(probe => Int(costs[probe]))).max() else 0
@@ -156,8 +156,7 @@ fn World.apply(edit self, step: Step) {
         expect snapshot(@map) == snapshot(before)
       }
     }
-    :explore(costs, offered, budget, good_runs) =>
-      @explore(arrays.map(costs, cost => u8(cost)), offered, budget, good_runs)
+    :explore(costs, offered, budget, good_runs) => @explore(costs, offered, budget, good_runs)
   }
 
   @note_runs(runs)
