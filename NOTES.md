@@ -1,7 +1,8 @@
 # Notes
 
 ## Open questions about the spec
-- **Does exploring's half minute cover any map of 10,000 entries?** It can't, since exploring must never end dearer than reorganizing alone, whose work has no limit. That rule wins. A freshly grown chain of 10,000 takes about 20 s, but one that's been surveyed by 32 tests that each pick out one entry takes 100 s. The alternative is to cut the search short, and sometimes end dearer.
+- **What if the tree can't do without the test that I forget?** The ticket's cases only forget tests that the tree doesn't ask. Forgetting may neither run a test nor lose an entry, so dropping such a test would break rules 1 and 2. Those win: the call is refused, changes nothing, and names some entries that need the test. The alternative is to drop just the outcomes that can be spared, and leave the test listed.
+- **May forgetting raise the total cost?** If the tree asks the test and other recorded ones can stand in, they do, though the total may rise. Rule 6 is taken to be about reorganizing and exploring, where keeping the old tree is a choice. The alternative is to refuse any test that the tree asks.
 
 ## Rules that must always hold
 1. Any two stored entries are separated by a recorded test, which the map can name.
@@ -10,20 +11,22 @@
 4. An insertion that's refused, or whose test fails to run, changes nothing.
 5. The map never asks a question that all the entries below it answer alike.
 6. A reorganized tree is adopted only if it lowers the total cost of identifying all entries.
-7. No entry or recorded outcome is lost or changed, unless I remove that entry.
+7. No entry or recorded outcome is lost or changed, unless I remove that entry or forget that test.
 8. Every recorded outcome is what that entry's key answered, so a stored key always finds its own entry.
 9. An item only matches an entry that I confirmed.
 10. After I reorganize or explore, no question that costs anything could be left out without asking some entry a new one.
 11. Exploring never spends more than my budget, and reports exactly what it ran and spent.
 12. Exploring runs only tests that I offered, and never one that the entry has a record of.
 13. Exploring never raises the total cost, or loses or changes an entry or a recorded outcome, even if a run fails.
+14. Forgetting a test loses or changes no entry, and no outcome of any other test.
+15. The number that forgetting reports is exactly the number of outcomes that it dropped.
 
 ## Other rules
 - An item whose outcome no entry has given is added as a new branch, without asking the judge.
 - A lookup or a match records nothing. Nor does a refused insertion, so trying again runs its tests again.
 - `find_or_insert` takes the item and the value, and drops them unless it adds them. Key a live connection by its address if it has to outlast a match.
 - A survey that fails keeps the outcomes that it got, and the next one runs only the rest.
-- Entries keep their outcomes for tests that have left the tree.
+- Entries keep their outcomes for tests that have left the tree, until I forget those tests.
 - A test that costs nothing may stay in the tree though others could stand in for it, since dropping it wouldn't lower the total.
 - Reorganizing has no limit on its work.
 - A test that others could stand in for waits for reorganizing. A removal only drops one that has a single outcome left.
@@ -32,3 +35,5 @@
 - With up to twelve entries, and a budget that covers every missing outcome that it may run, exploring runs them all.
 - With 10,000 entries and 32 offered tests, exploring's own work takes under half a minute, whatever the budget, unless the map is slow to reorganize.
 - `tests` lists the oldest entry's tests first, in the order it took them.
+- Forgetting a test only changes the paths that had it. It knows no costs, so it picks the stand-ins that tell it most.
+- A stand-in has to be recorded for every entry below it. So forgetting is refused even if each pair of some entries differs in another test, when no such test was taken by them all.
