@@ -41,6 +41,13 @@ NotSeparating<Test, Outcome> is Shown {
   }
 }
 
+// The test wasn't forgotten, since the tree asks it.
+pub data StillNeeded {}
+
+StillNeeded is Shown {
+  fn text(self) -> Text { "the test is still needed to tell entries apart" }
+}
+
 // What it takes to run a test once, in any unit.
 pub type Cost = tree.Cost
 
@@ -373,6 +380,14 @@ pub fn QuestionMap.survey<K, V, Test, Outcome, E>(
 
     @record(id, test, run)
   }
+}
+
+// Drops every entry's outcome for a test, and returns how many it dropped. It runs no tests.
+//
+// Fails with StillNeeded, and changes nothing, if the tree asks the test.
+pub fn QuestionMap.forget(edit self, test: Test) -> ignorable Int fails StillNeeded {
+  if @tree.asks(test) { fail StillNeeded {} }
+  @tree.forget(test)
 }
 
 // Returns what it costs to identify every entry once. That can be too large for an Int.

@@ -136,6 +136,11 @@ pub fn Tree.tests(self) -> List<Test> {
   tests.keys()
 }
 
+// Whether any question asks this test.
+pub fn Tree.asks(self, test: Test) -> Bool {
+  @nodes.questions.any((_, question) => question.test == test)
+}
+
 // Follows the answers down from the root, and asks for nothing else.
 pub fn Tree.walk<Test: Key + Copy + Owned, Outcome: Key + Copy + Owned, E>(
   self,
@@ -440,6 +445,20 @@ pub fn Tree.record(edit self, id: Id, take test: Test, take outcome: Outcome) {
   claim @ids() == (old self).ids()
 
   @nodes.leaves[id].outcomes[test] = outcome
+}
+
+// Drops every outcome of a test that no question asks, and returns how many there were.
+pub fn Tree.forget(edit self, test: Test) -> Int {
+  require not @asks(test)
+
+  takers = @ids().filter(id => @outcome(id, test) is not none)
+  for id in takers {
+    edit outcomes = @nodes.leaves[id].outcomes
+    outcomes.retain((each, _) => each != test)  // `swap_remove` would change the order of `tests`.
+    outcomes.shrink_to_fit()
+  }
+
+  takers.size
 }
 
 // Grows a second tree from the same entries and outcomes, by the given additions.

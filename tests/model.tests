@@ -1,6 +1,6 @@
 // Runs generated steps through the package's public calls, beside a plain list of entries, and
 // checks the rules in NOTES.md after each one.
-import questionmap { Cost, Exploration, Id, NotSeparating, QuestionMap }
+import questionmap { Cost, Exploration, Id, NotSeparating, QuestionMap, StillNeeded }
 
 // A device is its answers to four tests. Each has three outcomes, so devices often overlap.
 type Probe = Int where 0 <= it < 4
@@ -17,6 +17,7 @@ type Step =
   | remove(u8)
   | record(u8, Probe)
   | survey(Probe)
+  | forget(Probe)
   | reorganize([u8; 4])
   // The costs, the offered probes, the budget, and how many runs succeed before one fails.
   | explore([Price; 4], List<Probe>, u8, u8)
@@ -26,7 +27,8 @@ type Price = u8 where it < 10
 
 data Stored { id: Id, device: Device, value: u8 }
 
-// `seen` has each probe that has been run on a device since it was stored.
+// `seen` has each probe that has been run on a device since it was stored, unless it's been
+// forgotten since.
 type World {
   map: Devices = Devices.new(),
   stored: List<Stored> = [],
@@ -128,6 +130,20 @@ fn World.explore(edit self, prices: [Price; 4], offered: [Probe], budget: u8, go
   }
 }
 
+fn World.forget(edit self, probe: Probe) {
+  before = copy @map
+  is_needed = @stored.any(each => @asked(each).has(probe))
+  dropped = @map.forget(probe) catch StillNeeded {} {
+    expect is_needed and snapshot(@map) == snapshot(before)
+    return
+  }
+
+  expect not is_needed and dropped == @seen.count(run => run.1 == probe)
+  @seen.retain(run => run.1 != probe)
+  expect @map.tests() == before.tests().filter(other => other != probe)
+  expect before.ids().all(id => @map.path(id) == before.path(id))
+}
+
 fn World.apply(edit self, step: Step) {
   var runs = List<(Device, Probe)>()
   match step {
@@ -147,6 +163,7 @@ fn World.apply(edit self, step: Step) {
       @map.survey(probe, (key, test) => logged(edit runs, key, test))
       expect @stored.all(each => @map.outcome(each.id, probe) is not none)
     }
+    :forget(probe) => @forget(probe)
     :reorganize(costs) => {
       before = copy @map
       spent = @spent(costs)

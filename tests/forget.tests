@@ -1,0 +1,119 @@
+// Forgetting, on maps whose answers are known. A key is a number, and its value is 100 more.
+import questionmap { Cost, Exploration, Id, Insertion, QuestionMap, StillNeeded }
+
+type Question = equals(Int) | bit(Int) | is_negative
+type Numbers = QuestionMap<Int, Int, Question, Bool>
+
+const low_bit = Question.bit(0)
+const high_bit = Question.bit(1)
+
+fn ask(key: Int, question: Question) -> Bool {
+  match question {
+    :equals(number) => key == number
+    :bit(at) => ((key >> at) & 1) == 1
+    :is_negative => key < 0
+  }
+}
+
+fn logged(edit runs: List<(Int, Question)>, key: Int, question: Question) -> Bool {
+  runs.push((key, question))
+  ask(key, question)
+}
+
+fn cost(question: Question) -> Cost {
+  if question is :equals(_) { 10 } else { 1 }
+}
+
+// The judge supplies "is it the stored key?".
+fn insert(edit map: Numbers, key: Int, run: fn(Int, Question) -> Bool) -> Insertion {
+  map.find_or_insert(key, key + 100, run, (_, stored) => :separated_by(:equals(stored)))
+}
+
+fn fresh(size: Int = 4) -> Numbers {
+  var map = Numbers.new()
+  for key in 0..size { _ = insert(edit map, key, ask) }
+  map
+}
+
+fn tuned() -> Numbers {
+  var map = fresh()
+  for bit in [low_bit, high_bit] { map.survey(bit, ask) }
+  expect map.reorganize(cost) and map.total_cost(cost) == 8
+  expect map.tests() == [:equals(0), low_bit, high_bit, :equals(1), :equals(2)]
+  map
+}
+
+// The listed tests, and each entry's path and outcomes.
+fn snapshot(map: Numbers) -> (List<Question>, List<(Id, List<Question>?, List<Bool?>)>) {
+  tests = map.tests()
+  (tests, map.ids().map(id => (id, map.path(id), tests.map(test => copy map.outcome(id, test)))))
+}
+
+fn expect_keys_are_found(map: Numbers, size: Int = 4) {
+  expect map.size() == size
+  for key, id in map.ids() {
+    expect map.find(key, ask, (a, b) => a == b) == id and map.get(id) == key + 100
+  }
+}
+
+test "a forgotten test has no outcomes, and the others are listed in the same order" {
+  var map = tuned()
+  expect map.forget(:equals(0)) == 4
+  expect map.ids().all(id => map.outcome(id, :equals(0)) is none)
+  expect map.tests() == [low_bit, high_bit, :equals(1), :equals(2)]
+  expect map.total_cost(cost) == 8
+  expect_keys_are_found(map)
+  expect map.forget(:equals(0)) == 0
+}
+
+fn only_bits_cost(question: Question) -> Cost { Cost(Int(question is :bit(_))) }
+
+test "reorganizing can't bring a forgotten test back" {
+  var map = tuned(), remembering = tuned()
+  expect [1, 2, 0].map(number => map.forget(:equals(number))) == [3, 2, 4]
+  expect map.tests() == [low_bit, high_bit]
+  expect not map.reorganize(only_bits_cost) and map.total_cost(only_bits_cost) == 8
+  expect remembering.reorganize(only_bits_cost) and remembering.total_cost(only_bits_cost) == 0
+}
+
+test "forgetting a test that no entry has taken changes nothing" {
+  var map = tuned(), empty = Numbers.new()
+  expect map.forget(:equals(3)) == 0 and snapshot(map) == snapshot(tuned())
+  expect empty.forget(each(low_bit, Question.equals(0))) == 0
+}
+
+test "a forgotten test is run afresh when it's recorded or surveyed" {
+  var map = tuned(), runs = List<(Int, Question)>()
+  map.survey(:equals(0), (key, test) => logged(edit runs, key, test))
+  expect runs == []
+  map.forget(:equals(0))
+  expect map.record(map.ids()[2], :equals(0), (key, test) => logged(edit runs, key, test)) == false
+  expect runs == [(2, :equals(0))]
+  map.survey(:equals(0), (key, test) => logged(edit runs, key, test))
+  expect runs.map(run => run.0) == [2, 0, 1, 3]
+}
+
+test "a forgotten test is run afresh when it's offered" {
+  var map = fresh()
+  report = Exploration { runs: 4, spent: 4, cost_before: 90, cost_after: 90 }
+  expect map.explore(cost, ask, [:is_negative], 4) == report
+  expect map.forget(:is_negative) == 4
+  expect map.tests() == [:equals(0), :equals(1), :equals(2)]
+  expect map.explore(cost, ask, [:is_negative], 4) == report
+}
+
+test "a forgotten test is run afresh when the judge supplies it" {
+  var map = fresh(2), runs = List<(Int, Question)>()
+  _ = map.remove(map.ids()[1])
+  expect map.forget(:equals(0)) == 1 and map.tests() == []
+  expect_keys_are_found(map, 1)
+  expect insert(edit map, 1, (key, test) => logged(edit runs, key, test)) is :added(_)
+  expect runs.sorted_by(run => run.0) == [(0, :equals(0)), (1, :equals(0))]
+}
+
+test "the only test that separates two entries isn't forgotten" {
+  var map = fresh()
+  expect map.forget(:equals(each(0..3))) fails StillNeeded {}
+  expect snapshot(map) == snapshot(fresh())
+  expect_keys_are_found(map)
+}
