@@ -44,8 +44,8 @@ type Group {
   ruled_out: Set<Int> = Set(),
 }
 
-// No test that may be asked tells some rows apart.
-type Inseparable {}
+// No test that may be asked tells these rows apart.
+pub data Inseparable { members: Layout }
 
 // Returns a table with no outcomes.
 pub fn Table.new(row_count: Size, costs: [Cost]) -> Table {
@@ -164,10 +164,21 @@ fn Table.lay_out_without(self, test: Int, group: Group) -> Layout? {
   var whole = Group { members: group.members, ruled_out: group.ruled_out }
   whole.ruled_out.add(test)
   @lay_out(whole, part => {
-    @usable_tests(edit part).first() else fail Inseparable {}
-  }) catch Inseparable {} {
+    @usable_tests(edit part).first() else fail Inseparable { members: part.members }
+  }) catch Inseparable { .. } {
     none
   }
+}
+
+// Puts the most telling of the other tests wherever a tree asks this one, and keeps the rest of its
+// questions. As above, it only fails if no tree can do without the test.
+pub fn Table.replace_test(self, test: Int, layout: Layout) -> Layout fails Inseparable {
+  @lay_out(Group { members: layout, ruled_out: Set.of([test]) }, group => {
+    first = first_test(group.members)
+    if first != test { return first }
+    if @usable_tests(edit group).is_empty() { fail Inseparable { members: group.members } }
+    @most_telling_test(edit group)
+  })
 }
 
 // Returns the test at the top of a tree.

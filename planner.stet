@@ -1,7 +1,7 @@
-// Proposes a cheaper shape for a tree. It numbers the caller's tests and outcomes, so that the
+// Proposes another shape for a tree. It numbers the caller's tests and outcomes, so that the
 // search doesn't have to hash or copy them.
 import ./explorer { Explorer }
-import ./layout { Layout, Table }
+import ./layout { Inseparable, Layout, Table }
 import ./tree { Addition, Cost, Id, Tree }
 
 // A copy of a tree's records, and the cheapest shape that's been found for them so far.
@@ -13,8 +13,28 @@ pub type Planner<Test: Key + Copy + Owned, Outcome: Key + Copy + Owned> {
   best: Layout,
 }
 
+// Of the tests that all these entries have taken, just one gets different outcomes from them. They
+// are listed oldest first.
+pub data StillNeeded { entries: List<Id> }
+
+StillNeeded is Shown {
+  fn text(self) -> Text {
+    "the test is still needed to tell {@entries.size} entries apart"
+  }
+}
+
 // Searches for a cheaper shape, with the outcomes that the tree has now.
 pub fn Planner.new(
+  current: Tree<Test, Outcome>,
+  cost_of: pure fn(Test) -> Cost,
+) -> Planner<Test, Outcome> {
+  var planner = Planner.of(current, cost_of)
+  planner.best = planner.table.search(planner.best)
+  planner
+}
+
+// Starts from the shape that the tree has now.
+fn Planner.of(
   current: Tree<Test, Outcome>,
   cost_of: pure fn(Test) -> Cost,
 ) -> Planner<Test, Outcome> {
@@ -28,8 +48,22 @@ pub fn Planner.new(
   }
 
   paths = ids.map(id => current.path(id).map(test => number_of(edit tests, test)))
-  best = table.search(table.layout_of(paths))
+  best = table.layout_of(paths)
   Planner { ids, tests, outcomes, table, best }
+}
+
+// Returns a plan for a tree in which other recorded tests stand in for one that it asks.
+pub fn plan_without<Test: Key + Copy + Owned, Outcome: Key + Copy + Owned>(
+  current: Tree<Test, Outcome>,
+  test: Test,
+) -> List<Addition<Test>> fails StillNeeded {
+  var planner = Planner.of(current, _ => 1)
+  number = number_of(edit planner.tests, test)
+  planner.best = planner.table.replace_test(number, planner.best) catch Inseparable { members } {
+    fail StillNeeded { entries: members.map(member => planner.ids[member.row]).sorted() }
+  }
+
+  planner.plan()
 }
 
 // Returns an explorer that chooses runs of the offered tests, within a budget.

@@ -10,7 +10,7 @@
 
 pub module
 
-import ./planner { Planner }
+import ./planner { Planner, plan_without }
 import ./tree { Addition, Tree, Walk }
 
 // Refers to an entry, and finds nothing once that entry is removed. Use it only with the map that
@@ -41,12 +41,9 @@ NotSeparating<Test, Outcome> is Shown {
   }
 }
 
-// The test wasn't forgotten, since the tree asks it.
-pub data StillNeeded {}
-
-StillNeeded is Shown {
-  fn text(self) -> Text { "the test is still needed to tell entries apart" }
-}
+// A test wasn't forgotten, since it's the only one that all of these `entries` have taken and that
+// they don't answer alike.
+pub type StillNeeded = planner.StillNeeded
 
 // What it takes to run a test once, in any unit.
 pub type Cost = tree.Cost
@@ -382,11 +379,12 @@ pub fn QuestionMap.survey<K, V, Test, Outcome, E>(
   }
 }
 
-// Drops every entry's outcome for a test, and returns how many it dropped. It runs no tests.
+// Drops every entry's outcome for a test, and returns how many it dropped. It runs no tests. If the
+// tree asks this one, other recorded tests stand in for it, whatever they cost.
 //
-// Fails with StillNeeded, and changes nothing, if the tree asks the test.
+// Fails with StillNeeded, and changes nothing, if no tree can identify every entry without it.
 pub fn QuestionMap.forget(edit self, test: Test) -> ignorable Int fails StillNeeded {
-  if @tree.asks(test) { fail StillNeeded {} }
+  if @tree.asks(test) { @tree = @tree.regrown(plan_without(@tree, test)) }
   @tree.forget(test)
 }
 

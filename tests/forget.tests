@@ -113,7 +113,55 @@ test "a forgotten test is run afresh when the judge supplies it" {
 
 test "the only test that separates two entries isn't forgotten" {
   var map = fresh()
-  expect map.forget(:equals(each(0..3))) fails StillNeeded {}
+  key = each(0..3)
+  expect map.forget(:equals(key)) fails StillNeeded { entries } and entries == map.ids()[key..]
   expect snapshot(map) == snapshot(fresh())
   expect_keys_are_found(map)
+}
+
+test "a refused test can be forgotten once the named entries have taken another, or are gone" {
+  var map = fresh()
+  ids = map.ids()
+  expect map.forget(:equals(2)) fails StillNeeded { entries } and entries == ids[2..]
+  if each(false, true) {
+    for id in ids[2..] { map.record(id, low_bit, ask) }
+    expect map.forget(:equals(2)) == 2 and map.path(ids[3]) == [:equals(0), :equals(1), low_bit]
+    expect_keys_are_found(map)
+  } else {
+    _ = map.remove(ids[3])
+    expect map.forget(:equals(2)) == 1
+    expect_keys_are_found(map, 3)
+  }
+}
+
+test "other recorded tests stand in for one that the tree asks, even if they cost more" {
+  var map = tuned()
+  (gone, kept) = each((low_bit, high_bit), (high_bit, low_bit))
+  expect map.forget(gone) == 4
+  expect map.tests() == [:equals(0), kept, :equals(1), :equals(2)] and map.total_cost(cost) > 8
+  expect_keys_are_found(map)
+  expect map.forget(kept) == 4 and map.total_cost(cost) == 90
+  expect_keys_are_found(map)
+}
+
+test "the stand-in is the test that tells most" {
+  var map = fresh()
+  for test in [:equals(1), :equals(2), low_bit] { map.survey(test, ask) }
+  expect map.forget(:equals(0)) == 4
+  expect map.ids().all(id => map.path(id)?.first() == low_bit)
+}
+
+test "a test is still needed if each pair differs in another, but none was taken by them all" {
+  var map = QuestionMap<Int, (), Text, Int>.new()
+  ids = [0, 1, 2].map(key => {
+    map.find_or_insert(key, (), (each, _) => each, (_, _) => :separated_by("which")).id()
+  })
+
+  for (a, b) in [(0, 1), (1, 2), (0, 2)] {
+    for key in [a, b] { map.record(ids[key], "{a} or {b}", (each, _) => each) }
+  }
+
+  expect map.forget("which") fails StillNeeded { entries } and entries == ids
+  map.survey("0 or 1", (each, _) => each)
+  expect map.forget("which") == 3 and map.separator(ids[1], ids[2]) == "0 or 1"
 }

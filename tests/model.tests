@@ -130,18 +130,38 @@ fn World.explore(edit self, prices: [Price; 4], offered: [Probe], budget: u8, go
   }
 }
 
+// Lists the probes that all these devices have taken, and don't answer alike.
+fn World.telling_probes(self, devices: [Device]) -> List<Probe> {
+  probes.filter(probe => {
+    devices.all(device => @seen.has((device, probe)))
+      and devices.any(device => device[probe] != devices[0][probe])
+  })
+}
+
+// Whether any tree identifies these devices without a probe. It tries every tree.
+fn World.can_do_without(self, unwanted: Probe, devices: [Device]) -> Bool {
+  devices.size <= 1 or @telling_probes(devices).any(probe => {
+    parts = devices.group_by(device => device[probe]).values()
+    probe != unwanted and parts.all(part => @can_do_without(unwanted, part))
+  })
+}
+
 fn World.forget(edit self, probe: Probe) {
   before = copy @map
-  is_needed = @stored.any(each => @asked(each).has(probe))
-  dropped = @map.forget(probe) catch StillNeeded {} {
+  is_needed = not @can_do_without(probe, @stored.map(each => each.device))
+  unaffected = @stored.filter(each => not @asked(each).has(probe))
+  dropped = @map.forget(probe) catch StillNeeded { entries } {
     expect is_needed and snapshot(@map) == snapshot(before)
+    named = @stored.filter(each => entries.has(each.id))
+    expect entries == named.map(each => each.id)
+    expect @telling_probes(named.map(each => each.device)) == [probe]
     return
   }
 
   expect not is_needed and dropped == @seen.count(run => run.1 == probe)
   @seen.retain(run => run.1 != probe)
   expect @map.tests() == before.tests().filter(other => other != probe)
-  expect before.ids().all(id => @map.path(id) == before.path(id))
+  expect unaffected.all(each => @map.path(each.id) == before.path(each.id))
 }
 
 fn World.apply(edit self, step: Step) {
@@ -227,6 +247,25 @@ test "the map agrees with a plain list" (first: List<(Device, Probe)>, steps: Li
   for (device, probe) in first { world.apply(:insert(device, 0, probe)) }
   for step in steps {
     world.apply(step)
+    world.check()
+  }
+}
+
+// Generated steps seldom record enough for one probe to stand in for another.
+test "so does forgetting, when most outcomes are recorded" (
+  devices: List<(Device, Probe, [u8; 4])>,
+  forgotten: List<Probe>,
+) {
+  var world = World {}
+  for (device, first, dice) in devices {
+    world.apply(:insert(device, 0, first))
+    for probe in probes {
+      if dice[probe] % 8 != 7 { world.apply(:record(u8(world.stored.size - 1), probe)) }
+    }
+  }
+
+  for probe in forgotten {
+    world.apply(:forget(probe))
     world.check()
   }
 }
