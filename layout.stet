@@ -172,7 +172,7 @@ fn Table.lay_out_without(self, test: Int, group: Group) -> Layout? {
 
 // Puts the most telling of the other tests wherever a tree asks this one, and keeps the rest of its
 // questions. As above, it only fails if no tree can do without the test.
-pub fn Table.replace_test(self, test: Int, layout: Layout) -> Layout fails Inseparable {
+pub fn Table.replace_test(self, test: Int, take layout: Layout) -> Layout fails Inseparable {
   @lay_out(Group { members: layout, ruled_out: Set.of([test]) }, group => {
     first = first_test(group.members)
     if first != test { return first }

@@ -1,0 +1,5 @@
+#!/bin/sh
+# Forgetting gives the right answers on a balanced map of 100,000 entries, and on a chain of 3,000.
+set -e
+stet build bench/forget.stet -o tmp/forget_large
+tmp/forget_large 100000 3000
