@@ -32,6 +32,7 @@ pub fn separator(map: Devices, a: Id, b: Id) -> Int? { map.separator(a, b) }
 pub fn remove(edit map: Devices, id: Id) -> (Device, Int)? { map.remove(id) }
 pub fn record(edit map: Devices, id: Id, test: Int) -> Int? { map.record(id, test, run) }
 pub fn survey(edit map: Devices, test: Int) { map.survey(test, run) }
+pub fn forget(edit map: Devices, test: Int) -> Int { map.forget(test) }
 
 pub fn total_cost(map: Devices, costs: Map<Int, Cost>) -> i128 {
   map.total_cost(test => costs.get(test) else 0)
@@ -75,6 +76,7 @@ pub fn Shelf.set_value(edit self, id: Id, new_value: Int) {
 pub fn Shelf.remove(edit self, id: Id) -> (Device, Int)? { remove(edit @map, id) }
 pub fn Shelf.record(edit self, id: Id, test: Int) -> Int? { record(edit @map, id, test) }
 pub fn Shelf.survey(edit self, test: Int) { survey(edit @map, test) }
+pub fn Shelf.forget(edit self, test: Int) -> Int { forget(edit @map, test) }
 pub fn Shelf.reorganize(edit self, costs: Map<Int, Cost>) -> Bool { reorganize(edit @map, costs) }
 
 pub fn Shelf.explore(

@@ -384,7 +384,29 @@ pub fn QuestionMap.survey<K, V, Test, Outcome, E>(
 //
 // Fails with StillNeeded, and changes nothing, if no tree can identify every entry without it.
 pub fn QuestionMap.forget(edit self, test: Test) -> ignorable Int fails StillNeeded {
+  // No entry is lost or changed, and no outcome of any other test.
+  claim every id: Id {
+    identical(@key(id), (old self).key(id))
+      and identical(@get(id), (old self).get(id))
+      and every other: Test {
+        other == test or @outcome(id, other) == (old self).outcome(id, other)
+      }
+  }
+
+  claim if succeeds {
+    (every id: Id { @outcome(id, test) is none })
+      and result == (old self).ids().count(id => (old self).outcome(id, test) is not none)
+  } else {
+    identical(self, old self)
+  }
+
+  // A test that's on no path is always forgotten, and the paths stay as they were.
+  claim if every id: Id { not (old self).path_of(id).has(test) } {
+    succeeds and every id: Id { @path_of(id) == (old self).path_of(id) }
+  }
+
   if @tree.asks(test) { @tree = @tree.regrown(plan_without(@tree, test)) }
+  proof same_members_sorted(@ids(), (old self).ids(), (a, b) => a < b)
   @tree.forget(test)
 }
 

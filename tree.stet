@@ -138,6 +138,9 @@ pub fn Tree.tests(self) -> List<Test> {
 
 // Whether any question asks this test.
 pub fn Tree.asks(self, test: Test) -> Bool {
+  claim result == any id: Id { @path_of(id).has(test) }
+
+  proof @paths_have_the_questions(test)
   @nodes.questions.any((_, question) => question.test == test)
 }
 
@@ -450,15 +453,51 @@ pub fn Tree.record(edit self, id: Id, take test: Test, take outcome: Outcome) {
 // Drops every outcome of a test that no question asks, and returns how many there were.
 pub fn Tree.forget(edit self, test: Test) -> Int {
   require not @asks(test)
+  claim result == (old self).ids().count(id => (old self).outcome(id, test) is not none)
+  claim every id: Id {
+    @has(id) == (old self).has(id) and @path_of(id) == (old self).path_of(id)
+  }
+
+  claim every id: Id {
+    every each: Test {
+      @outcome(id, each) == if each == test { none } else { (old self).outcome(id, each) }
+    }
+  }
 
   takers = @ids().filter(id => @outcome(id, test) is not none)
-  for id in takers {
-    edit outcomes = @nodes.leaves[id].outcomes
-    outcomes.retain((each, _) => each != test)  // `swap_remove` would change the order of `tests`.
-    outcomes.shrink_to_fit()
+  for done, id in takers {
+    invariant every each: Id {
+      every other: Test {
+        @outcome(each, other)
+          == if other == test and takers[..done].has(each) {
+            none
+          } else {
+            (old self).outcome(each, other)
+          }
+      }
+    }
+
+    invariant every number: Int { @nodes.test_of(number) != test }
+
+    spec before = @nodes
+    drop_outcome(edit @nodes.leaves[id].outcomes, test)
+    proof routes_survive_forgetting(before, @nodes, test)
   }
 
   takers.size
+}
+
+// Keeps the other outcomes in order, as `swap_remove` wouldn't, since `tests` lists them that way.
+fn drop_outcome<Test: Key + Copy + Owned, Outcome: Key + Copy + Owned>(
+  edit outcomes: Map<Test, Outcome>,
+  test: Test,
+) {
+  claim every each: Test {
+    outcomes.get(each) == if each == test { none } else { (old outcomes).get(each) }
+  }
+
+  outcomes.retain((each, _) => each != test)
+  outcomes.shrink_to_fit()
 }
 
 // Grows a second tree from the same entries and outcomes, by the given additions.

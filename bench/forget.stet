@@ -3,8 +3,9 @@
 import questionmap { QuestionMap, StillNeeded }
 
 // A key is a number. The map only learns about it through these tests.
-type Question = bit(Int) | equals(Int) | is_even | is_positive | is_negative
+type Question = bit(Position) | equals(Int) | is_even | is_positive | is_negative
 type Numbers = QuestionMap<Int, (), Question, Bool>
+type Position = Int where 0 <= it < 64
 
 fn ask(key: Int, question: Question) -> Bool {
   match question {

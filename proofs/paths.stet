@@ -232,3 +232,35 @@ proof fn Tree.fork_extends_path(
   @has_same_tests_above(before, leaf.place)
   prove @nodes.place_of(:leaf(rival)) == theirs and @nodes.place_of(:leaf(id)) == ours
 }
+
+proof fn Tree.some_question_asks(self, place: Place<Outcome>, test: Test) {
+  require @tests_above(place).has(test)
+  decreases @questions_above(place)
+  claim any number: Int { @nodes.test_of(number) == test }
+
+  if place is :branch(number, _) and @nodes.test_of(number) != test {
+    @some_question_asks(@nodes.questions[number].place, test)
+  }
+}
+
+// A test is on some entry's path exactly when some question asks it.
+proof fn Tree.paths_have_the_questions(self, test: Test) {
+  claim every id: Id {
+    if @path_of(id).has(test) {
+      any number: Int { @nodes.test_of(number) == test }
+    }
+  } by {
+    @some_question_asks(@nodes.leaves[id].place, test)
+  }
+
+  claim every number: Int {
+    if @nodes.test_of(number) == test {
+      any id: Id { @path_of(id).has(test) }
+    }
+  } by {
+    place = @nodes.questions[number].place
+    prove @nodes.place_of(:question(number)) == place
+    @asks_a_new_test(place, number)
+    prove @path_of(@entry_below(place)).has(test)
+  }
+}

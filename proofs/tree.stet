@@ -231,3 +231,27 @@ proof fn routes_survive_skip<Test: Key + Copy + Owned, Outcome: Key + Copy + Own
     }
   }
 }
+
+// Dropping outcomes of a test that no question asks.
+
+proof fn routes_survive_forgetting<Test: Key + Copy + Owned, Outcome: Key + Copy + Owned>(
+  before: Nodes<Test, Outcome>,
+  after: Nodes<Test, Outcome>,
+  test: Test,
+) {
+  require before.all_keep_to_routes()
+  require every place: Place<Outcome> { after.at(place) == before.at(place) }
+  require every number: Int {
+    after.test_of(number) == before.test_of(number) and before.test_of(number) != test
+  }
+
+  require every id: Id {
+    after.leaves.has(id) == before.leaves.has(id)
+      and after.route_of(id) == before.route_of(id)
+      and every other: Test {
+        other == test or after.outcome(id, other) == before.outcome(id, other)
+      }
+  }
+
+  claim after.all_keep_to_routes()
+}
