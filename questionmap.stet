@@ -371,6 +371,7 @@ pub fn QuestionMap.survey<K, V, Test, Outcome, E>(
 
   ids = @ids()
   for done, id in ids {
+    // Recording never moves a question.
     invariant every each: Id { @path_of(each) == (old self).path_of(each) }
 
     invariant every each in ids[..done] { @outcome(each, test) is not none }

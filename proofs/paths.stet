@@ -259,7 +259,6 @@ proof fn Tree.paths_have_the_questions(self, test: Test) {
     }
   } by {
     place = @nodes.questions[number].place
-    prove @nodes.place_of(:question(number)) == place
     @asks_a_new_test(place, number)
     prove @path_of(@entry_below(place)).has(test)
   }
