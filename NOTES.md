@@ -35,5 +35,5 @@
 - With up to twelve entries, and a budget that covers every missing outcome that it may run, exploring runs them all.
 - With 10,000 entries and 32 offered tests, exploring's own work takes under half a minute, whatever the budget, unless the map is slow to reorganize.
 - `tests` lists the oldest entry's tests first, in the order it took them.
-- Forgetting a test only changes the paths that had it. It knows no costs, so it picks the stand-ins that tell it most.
+- Of the tests that could stand in for a forgotten one, the map picks the one that tells it most, whatever it costs.
 - A stand-in has to be recorded for every entry below it. So forgetting is refused even if each pair of some entries differs in another test, when no such test was taken by them all.

@@ -58,6 +58,7 @@ A `QuestionMap<K, V, Test, Outcome>` can own any keys and values. Tests and outc
 | `separator(a, b)` | Names a recorded test that two entries answered differently. |
 | `remove(id)` | Returns the key and value, and drops a test that has nothing left to separate. |
 | `record(id, test, run)`, `survey(test, run)` | Records a further test for one entry, or for all, unless it's recorded already. |
+| `forget(test)` | Drops every entry's outcome for a test, and returns how many it dropped. Fails with `StillNeeded` if the map can't identify its entries without it. |
 | `total_cost(cost_of)` | Adds up the cost of identifying each entry once. A cost is an Int, zero or more. |
 | `reorganize(cost_of)` | Looks for a tree with a lower total cost, and returns whether it adopted one. |
 | `explore(cost_of, run, offered, budget)` | Runs the missing outcomes that look worthwhile, within a budget, and reorganizes. Returns its `runs`, what it `spent`, and the total `cost_before` and `cost_after`. |
@@ -106,11 +107,30 @@ With up to twelve entries, and a budget that covers every missing outcome that i
 
 With 10,000 entries, its own work took under 2 s for the first three shapes. For the chain, which has 50 million recorded outcomes, it took about 20 s, and the program 5.5 GB. **It's never quicker than `reorganize`,** which it has to match. So it took 100 s for such a chain after 32 tests that each pick out one entry had been surveyed.
 
+## Forgetting
+
+Outcomes go in two ways: you remove their entry, or you forget their test. `forget` runs no tests. Afterward the test isn't listed, the others are listed in the same order, and `reorganize` can't bring it back. It's no ban: if you record, survey, offer or supply it later, it's run afresh. Forgetting a test that no entry has taken returns 0.
+
+- **If the tree asks the test, other recorded tests stand in for it.** Only the paths that had it change. `forget` doesn't know your costs, so the total may rise, and it's worth calling `reorganize` or `explore` next.
+- **If no tree can do without it, the call fails with `StillNeeded`, and changes nothing.** That's usual in a freshly grown map, whose entries have taken only the tests on their own paths. The failure's `entries` are a group that no other test splits, of those that they've all taken. `record` one that does for each of them, or remove some, and try again. It may then name another group.
+
+With `marks` from above, before it's explored:
+
+```stet
+_ = marks.forget(99) catch questionmap.StillNeeded { entries } {
+  Console.print("{entries.size} entries need that test.")
+}
+```
+
+It prints `2 entries need that test.`
+
+With 100,000 entries, forgetting took about 50 ms if the tree didn't ask the test, and 1 s if it did, since the tree is then grown again (bench/forget.stet). For a chain of 10,000 it took 0.4 s and 9 s. Like `reorganize`, it's slow if it has many stand-ins to choose from that each pick out one entry: replacing one test that named every entry took 6 s for 1,000 entries, and 50 s for 2,000.
+
 ## What's proved
 
 **The tree**
 - Any two stored entries have a recorded test with different outcomes, and `separator` always names one.
-- An entry's `path` tells it from every other entry, and each test on it rules out some entry that the earlier ones didn't. That holds after removals too.
+- An entry's `path` tells it from every other entry, and each test on it rules out some entry that the earlier ones didn't. That holds after removals and forgetting too.
 - A `candidate` call that reaches an entry has run each test on that entry's path once, and no others.
 - `total_cost` is the sum of the costs on every entry's path, so it's what those lookups spend. `reorganize` either lowers that or changes nothing.
 
@@ -126,7 +146,7 @@ With 10,000 entries, its own work took under 2 s for the first three shapes. For
 - After any calls, every recorded outcome is what that entry's key answers, and a stored key finds its own entry if you confirm it. †
 - With a `run` that waits on a port, each outcome that an insertion, `record`, `survey` or `explore` keeps is an answer that the port gave for that entry's key and that test.
 - `record` runs its test only if that isn't recorded, keeps the answer that it got, and changes nothing if it fails. Neither it nor `survey` changes a path.
-- No call loses or changes another entry's key, value or recorded outcomes.
+- No call loses or changes another entry's key, value or recorded outcomes, apart from those that `forget` drops.
 - No id is given out twice. `ids` lists each entry once, and `size` counts them.
 - `tests` lists each test that's recorded for some entry, once, and no others.
 
@@ -135,19 +155,25 @@ With 10,000 entries, its own work took under 2 s for the first three shapes. For
 - The total never rises. If it doesn't fall, or a run fails, every path is as it was.
 - No entry or recorded outcome is lost or changed, and every answer that a run gave is kept, even if a later run fails. The call fails exactly when a run does.
 
+**Forgetting**
+- No entry is lost or changed, and no outcome of any other test.
+- If it succeeds, no entry has an outcome for the test, and the number that it returns is how many had one. If it fails, nothing changes.
+- A test that's on no entry's path is never refused, and forgetting it changes no path.
+
 **Where the proofs stop**
 - They're checked for integer tests and outcomes (proved.stet), and in part for the types in the demo and the benchmark. Other types and closures aren't covered until you put a claim on a function of yours that calls the map.
 - The lines marked † take `run` and `judge` to be functions with no effects, which may fail. The others are also proved for ones that wait on a port, which may time out, be canceled or change its answers.
-- `candidate`, `find`, `record`, `survey`, `remove`, `path` and `separator` are proved not to panic, if your closures don't. So is `find_or_insert`, until its counters overflow after 2^63 insertions. For `tests`, `total_cost`, `reorganize` and `explore`, the proofs are about the calls that don't panic.
-- Nothing is proved of the search for a cheaper tree, or of which runs are worthwhile. A `reorganize` that never found one, or an `explore` that ran nothing, would pass every proof.
+- `candidate`, `find`, `record`, `survey`, `remove`, `path` and `separator` are proved not to panic, if your closures don't. So is `find_or_insert`, until its counters overflow after 2^63 insertions. For `tests`, `forget`, `total_cost`, `reorganize` and `explore`, the proofs are about the calls that don't panic.
+- Nothing is proved of the search for a cheaper tree, or of which runs are worthwhile. A `reorganize` that never found one, or an `explore` that ran nothing, would pass every proof. So would a `forget` that refused every test that the tree asks.
 
 **Checked on every call**
-- That a proposed tree identifies every entry. `reorganize` or `explore` would panic, and keep the old tree, if one didn't.
+- That a proposed tree identifies every entry. `reorganize`, `explore` or `forget` would panic, and keep the old tree, if one didn't. `forget` also checks that the tree no longer asks its test, before it drops an outcome.
 - That each of `explore`'s runs fits the budget, is of an offered test that costs less than the dearest path did, and isn't recorded for that entry. It would panic before starting one that broke those rules. It's proved that no run goes round the check.
 
 **Only tested,** mostly against a plain list and an exhaustive search (tests/):
 - How cheap a tree `reorganize` finds, and that it drops the questions that later ones make needless.
 - How cheap a tree `explore` finds, that it leaves no such question either, that it does no worse than `reorganize`, and that it makes the same runs each time. Scripts in test/ and slow/ time it.
-- That `tests`, `total_cost`, `reorganize` and `explore` don't panic.
+- That `forget` refuses only when no tree can do without the test, and names entries that need it. Also that it keeps the order of `tests`, and that stand-ins change only the paths that had the test.
+- That `tests`, `forget`, `total_cost`, `reorganize` and `explore` don't panic.
 - That a lookup runs its tests in the order that `path` lists them, and that an insertion or a survey never runs a recorded test again on its entry.
 - The lines marked †, when `run` and `judge` wait on a port. Those tests also cut each wait short, lose and delay calls, and look items up from several tasks at once.
