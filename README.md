@@ -128,6 +128,8 @@ With 100,000 entries, forgetting took about 50 ms if the tree didn't ask the tes
 
 ## What's proved
 
+The lines marked † are proved only if `run` and `judge` have no effects, and every call is given the same `run`. They may still fail. The other proofs also cover a `run` and `judge` that wait on a port, which may time out, be canceled or change its answers.
+
 **The tree**
 - Any two stored entries have a recorded test with different outcomes, and `separator` always names one.
 - An entry's `path` tells it from every other entry, and each test on it rules out some entry that the earlier ones didn't. That holds after removals and forgetting too.
@@ -139,14 +141,14 @@ With 100,000 entries, forgetting took about 50 ms if the tree didn't ask the tes
 - `:matched(id)`, or an id from `find`, only comes after you confirmed that entry. Once you confirm one, that's the answer. The judge is asked at most once.
 - An item that gives a stored entry's recorded outcomes isn't stored twice if the judge confirms it. †
 - A supplied test is refused exactly when it gives both the same outcome. Otherwise it becomes the last question for both. †
-- A refusal names the entry, the supplied test, and the outcome that both gave.
+- `NotSeparating` names the entry, the supplied test, and the outcome that both gave.
 - An insertion that matches or fails changes nothing.
 
 **The records**
 - After any calls, every recorded outcome is what that entry's key answers, and a stored key finds its own entry if you confirm it. †
 - With a `run` that waits on a port, each outcome that an insertion, `record`, `survey` or `explore` keeps is an answer that the port gave for that entry's key and that test.
 - `record` runs its test only if that isn't recorded, keeps the answer that it got, and changes nothing if it fails. Neither it nor `survey` changes a path.
-- No call loses or changes another entry's key, value or recorded outcomes, apart from those that `forget` drops.
+- No key, value or recorded outcome is lost or changed, unless you remove that entry, forget that test or edit that value.
 - No id is given out twice. `ids` lists each entry once, and `size` counts them.
 - `tests` lists each test that's recorded for some entry, once, and no others.
 
@@ -161,14 +163,13 @@ With 100,000 entries, forgetting took about 50 ms if the tree didn't ask the tes
 - A test that's on no entry's path is never refused, and forgetting it changes no path.
 
 **Where the proofs stop**
-- They're checked for integer tests and outcomes (proved.stet), and in part for the types in the demo and the benchmark. Other types and closures aren't covered until you put a claim on a function of yours that calls the map.
-- The lines marked † take `run` and `judge` to be functions with no effects, which may fail. The others are also proved for ones that wait on a port, which may time out, be canceled or change its answers.
+- They cover integer tests and outcomes (proved.stet), and in part the types in the demo and the benchmarks. Other types and closures aren't covered until you put a claim on a function of yours that calls the map.
 - `candidate`, `find`, `record`, `survey`, `remove`, `path` and `separator` are proved not to panic, if your closures don't. So is `find_or_insert`, until its counters overflow after 2^63 insertions. For `tests`, `forget`, `total_cost`, `reorganize` and `explore`, the proofs are about the calls that don't panic.
-- Nothing is proved of the search for a cheaper tree, or of which runs are worthwhile. A `reorganize` that never found one, or an `explore` that ran nothing, would pass every proof. So would a `forget` that refused every test that the tree asks.
+- Nothing is proved of the search for a cheaper tree, of which runs are worthwhile, or of which tests stand in for a forgotten one and what they cost. A `reorganize` that never found one, or an `explore` that ran nothing, would pass every proof. So would a `forget` that refused every test that the tree asks.
 
 **Checked on every call**
 - That a proposed tree identifies every entry. `reorganize`, `explore` or `forget` would panic, and keep the old tree, if one didn't. `forget` also checks that the tree no longer asks its test, before it drops an outcome.
-- That each of `explore`'s runs fits the budget, is of an offered test that costs less than the dearest path did, and isn't recorded for that entry. It would panic before starting one that broke those rules. It's proved that no run goes round the check.
+- That each of `explore`'s runs fits the budget, is of an offered test that costs less than the dearest path did, and isn't recorded for that entry. It would panic before starting one that broke those rules. It's proved that no such run is ever started, with one gap: the proof counts only the outcomes that were recorded when the call began.
 
 **Only tested,** mostly against a plain list and an exhaustive search (tests/):
 - How cheap a tree `reorganize` finds, and that it drops the questions that later ones make needless.
