@@ -1,5 +1,41 @@
 # Reviews
 
+## 2027-01-09: a second look, where the review below didn't go
+
+I found no wrong answer, lost data or panic. I found two ways in which `explore` takes a minute or more on a map that reorganizes in seconds. The code hasn't changed since the review below, so its two bugs are still open.
+
+### What I tried
+- About 1,300 random runs of 20 steps, on maps of up to 1,500 entries and 300 tests, with up to 50 outcomes to a test or one for each entry. Runs failed at random during insertions, surveys and exploring. A separate record checked every outcome, count, refusal and report, that no recorded test was run again, that a failed `explore` kept every path and had made the same runs so far, and that exploring never ended dearer than `reorganize`. All agreed. I stopped one run after ten minutes, on a chain of the kind that README.md calls slow.
+- Offering thousands of tests, and some 60 more mixes of 32 offered tests on 10,000 entries, with costs near the point where a test stops paying.
+- Tests that are large texts, and a device that always fails.
+- README.md's first example in a new project, through `stet add`, `stet run` and `stet release`. It works.
+
+### Bugs
+Both end with a valid tree and a true report.
+
+**1. Exploring 10,000 entries with 32 offered tests takes a minute, on a map that isn't slow to reorganize.**
+- Input: insert the keys 0 to 9,999 in order, with the judge supplying "is it the stored key?", which costs 1. Offer "is it at least m?" for each m from 9,887 to 9,918, at a cost of 115 each. The budget is 36,800,000, which is what surveying them costs.
+- Right answer: under half a minute. NOTES.md promises that "whatever the budget, unless the map is slow to reorganize". Reorganizing this map took 9 s, and exploring the chain in bench/explore.stet took at most 12 s on the same machine.
+- What it did: 62 s, with nothing else running. It spent the whole budget on 320,000 runs, and the total stayed at 50,004,999. With m from 9,900 to 9,931 and a cost of 100, it took 43 s. I had to search for these, and most mixes near them took about 11 s.
+
+**2. README.md's own call, `explore(_ => 1, run, marks.tests(), 1500)`, takes three minutes for 100,000 entries.**
+- Input: README.md's graders, with the pass marks 0 to n − 1 inserted in a shuffled order, so that the tree is shallow. The judge supplies the lowest score at which two differ. Then make that call.
+- Right answer: seconds. It makes only 1,500 runs, and `tests` is there so that its answer can be offered. README.md uses maps of this size, and doesn't warn that offering many tests is slow.
+- What it did: the time goes up with the square of n. Offering just 32 scores to the largest map took 4 s.
+
+| Entries | Reorganizing | Exploring |
+|-:|-:|-:|
+| 10,000 | 0.1 s | 2 s |
+| 30,000 | 0.5 s | 21 s |
+| 100,000 | 2.5 s | 176 s |
+
+- A deep map gets there sooner. Take a chain of 4,000 "is it the stored key?" tests that cost from 1 to 20, which reorganizes in 1 s. Offering its listed tests with a budget of 1,000,000,000 took 149 s.
+
+### For the owner to decide
+- **Large tests take gigabytes.** With 14 tests that are each a text of 50 KB, a balanced map of 10,000 entries peaked at 14 GB during `reorganize`. With texts of 10 bytes it took 31 MB, and with the large ones as `Frozen<Text>` it took 73 MB. README.md says that tests can be copied and that each entry keeps its outcomes, but not that each outcome costs a copy of its test. Its own example is graders, whose tests could well be documents.
+- **One dead device blocks exploring, and each new try spends more.** In a chain of 1,000 entries, offering ten bits takes the total from 500,499 to 9,976. When every run on one device failed, four tries made 2,068 runs and gained nothing, and nor did `reorganize` after them. A failed call doesn't report what it spent. `survey` likewise stops at that device, and reached 5 of the 1,000.
+- **A generous budget buys a full survey, even if nothing can be gained.** A map of 1,024 entries that already had the cheapest possible tree ran all 32 offered yes-or-no tests on every entry. For 1,000 shuffled graders and their listed tests, it made 985,959 runs to save 3,065. README.md says that a budget can be spent with nothing gained, but also that exploring runs what looks worthwhile, and runs can wear a device out.
+
 ## 2027-01-09: after "Let me forget a test"
 
 I found no wrong answer, lost data or panic. I found two ordinary uses of `forget` that take minutes where seconds would do.
