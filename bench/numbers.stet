@@ -1,0 +1,47 @@
+// Maps of numbers, which several benchmarks share. The map only learns about a key through tests.
+import questionmap { QuestionMap }
+
+pub type Position = Int where 0 <= it < 64
+pub type Question = bit(Position) | equals(Int) | at_least(Int)
+pub type Numbers = QuestionMap<Int, (), Question, Bool>
+
+pub fn ask(key: Int, question: Question) -> Bool {
+  match question {
+    :bit(at) => ((key >> at) & 1) == 1
+    :equals(number) => key == number
+    :at_least(number) => key >= number
+  }
+}
+
+// Inserts the keys in rising order. The judge supplies "is it the stored key?".
+pub fn chain(size: Size) -> Numbers {
+  grow(List.filled_by(size, key => key), (_, stored) => :equals(stored))
+}
+
+fn grow(keys: [Int], separate: fn(Int, Int) -> Question) -> Numbers {
+  var map = Numbers.new()
+  for key in keys {
+    _ = map.find_or_insert(key, (), ask, (a, b) => :separated_by(separate(a, b))) catch _ {
+      panic("each test separates different keys")
+    }
+  }
+
+  map
+}
+
+pub fn low_bits(count: Position) -> List<Question> {
+  List.filled_by(count, at => Question.bit(Position(at)))
+}
+
+pub fn check_keys_are_found(map: Numbers) {
+  for id in map.ids() {
+    key = map.key(id) else panic("the id was just listed")
+    if map.find(key, ask, (a, b) => a == b) != id { panic("a key is lost") }
+  }
+}
+
+pub fn timed(work: fn()) -> Duration {
+  start = Clock.monotonic()
+  work()
+  Clock.monotonic() - start
+}
