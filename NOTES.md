@@ -1,8 +1,7 @@
 # Notes
 
 ## Open questions about the spec
-- **What if the tree can't do without the test that I forget?** The ticket's cases only forget tests that the tree doesn't ask. Forgetting may neither run a test nor lose an entry, so dropping such a test would break rules 1 and 2. Those win: the call is refused, changes nothing, and names some entries that need the test. The alternative is to drop just the outcomes that can be spared, and leave the test listed.
-- **May forgetting raise the total cost?** If the tree asks the test and other recorded ones can stand in, they do, though the total may rise. Rule 6 is taken to be about reorganizing and exploring, where keeping the old tree is a choice. The alternative is to refuse any test that the tree asks.
+None.
 
 ## Rules that must always hold
 1. Any two stored entries are separated by a recorded test, which the map can name.
@@ -35,5 +34,6 @@
 - With up to twelve entries, and a budget that covers every missing outcome that it may run, exploring runs them all.
 - With 10,000 entries and 32 offered tests, exploring's own work takes under half a minute, whatever the budget, unless the map is slow to reorganize.
 - `tests` lists the oldest entry's tests first, in the order it took them.
-- Of the tests that could stand in for a forgotten one, the map picks the one that tells it most, whatever it costs.
+- Forgetting the tests that the tree doesn't ask, one after another, takes time that grows about as the number of dropped outcomes does.
+- Of the tests that could stand in for a forgotten one, the map picks the one that tells it most, whatever it costs. So the total may rise, and rule 6 doesn't apply.
 - A stand-in has to be recorded for every entry below it. So forgetting is refused even if each pair of some entries differs in another test, when no such test was taken by them all.

@@ -18,6 +18,12 @@ pub fn chain(size: Size) -> Numbers {
   grow(List.filled_by(size, key => key), (_, stored) => :equals(stored))
 }
 
+// Inserts the keys in a scattered order. The judge supplies the lowest "is it at least …?" that
+// separates two, so the tree is shallow, and most tests are taken by a few entries.
+pub fn graders(size: Size) -> Numbers {
+  grow(List.filled_by(size, at => at * 61_803 % size), (a, b) => :at_least(min(a, b) + 1))
+}
+
 fn grow(keys: [Int], separate: fn(Int, Int) -> Question) -> Numbers {
   var map = Numbers.new()
   for key in keys {

@@ -1,5 +1,5 @@
 #!/bin/sh
-# Forgetting the 3,999 tests that a tuned chain no longer asks takes under 15 s.
+# Forgetting the tests that a tuned map no longer asks takes about as long as recording them did.
 set -e
 stet build bench/unasked.stet -o tmp/forget_unasked
 tmp/forget_unasked

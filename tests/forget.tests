@@ -165,3 +165,48 @@ test "a test is still needed if each pair differs in another, but none was taken
   map.survey("0 or 1", (each, _) => each)
   expect map.forget("which") == 3 and map.separator(ids[1], ids[2]) == "0 or 1"
 }
+
+// In the test below, a test is a limit, and its outcome is the key, capped at that limit. The judge
+// supplies one that's high enough to name every key.
+const naming = 100
+
+fn capped(key: Int, limit: Int) -> Int { min(key, limit) }
+
+fn insert_named(edit map: QuestionMap<Int, (), Int, Int>, key: Int) -> Id {
+  map.find_or_insert(key, (), capped, (_, _) => :separated_by(naming)).id()
+}
+
+type Position = Int where 0 <= it < 4
+type Limit = Int where 0 <= it < 24
+type Step = record(Position, Limit) | survey(Limit) | forget(List<Limit>) | reinsert(Position)
+
+// The model test has too few tests to show whether their order survives many calls.
+test "each entry's other tests keep their order, however recording and forgetting are mixed" (
+  steps: List<Step>,
+) {
+  var map = QuestionMap<Int, (), Int, Int>.new(), taken = Map<Id, List<Int>>()
+  for key in 0..4 { taken[insert_named(edit map, key)] = [naming] }
+  for step in List.filled_by(20, limit => Step.survey(Limit(limit))) + steps {
+    ids = map.ids()
+    match step {
+      :record(at, limit) => {
+        map.record(ids[at], limit, capped)
+        taken[ids[at]].push_unique(limit)
+      }
+      :survey(limit) => {
+        map.survey(limit, capped)
+        for id in ids { taken[id].push_unique(limit) }
+      }
+      :forget(limits) => for limit in limits {
+        expect map.forget(limit) == ids.count(id => taken[id].has(limit))
+        for id in ids { taken[id].retain(test => test != limit) }
+      }
+      :reinsert(at) => {
+        (key, _) = map.remove(ids[at]) else panic("the id was just listed")
+        taken[insert_named(edit map, key)] = [naming]
+      }
+    }
+
+    expect map.tests() == Set.of(map.ids().flat_map(id => taken[id])).keys()
+  }
+}
