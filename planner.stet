@@ -41,9 +41,10 @@ fn Planner.of(
   ids = current.ids()
   var tests = Set<Test>(), outcomes = Set<Outcome>(), table = Table.new(ids.size, [])
   for row, id in ids {
-    for test, outcome in current.outcomes(id) {
-      number = test_number(edit tests, edit table, test, cost_of)
-      table.record(row, number, number_of(edit outcomes, outcome))
+    answers = current.answers(id)
+    for at in answers.positions() {
+      number = test_number(edit tests, edit table, answers.outcomes.key_at(at), cost_of)
+      table.record(row, number, number_of(edit outcomes, answers.outcomes.value_at(at)))
     }
   }
 

@@ -34,8 +34,8 @@ fn lookup(map: Words, word: Str) -> (Id?, List<Int>) {
 
 // All that a caller can learn from a map, and the id that it will give out next.
 fn snapshot(map: Words) -> (Id, List<(Id, Entry<Text, Int>, List<Int>, Map<Int, Char>)>) {
-  entries =
-    map.ids().map(id => (id, copy map.entries[id], map.tree.path(id), copy map.tree.outcomes(id)))
+  entries = map.ids()
+    .map(id => (id, copy map.entries[id], map.tree.path(id), map.tree.answers(id).in_order()))
   (map.next_id, entries)
 }
 

@@ -5,6 +5,8 @@
 
 part proofs/paths, proofs/tree
 
+import ./answers { Answers }
+
 // Refers to an entry. A map never gives out the same id twice. Nothing ties an id to its map, so
 // use it only with the one that it came from.
 pub type Id { number: Int }
@@ -36,7 +38,7 @@ type Question<Test: Key + Copy + Owned, Outcome: Key + Copy + Owned> {
 }
 
 type Leaf<Test: Key + Copy + Owned, Outcome: Key + Copy + Owned> {
-  outcomes: Map<Test, Outcome>,
+  answers: Answers<Test, Outcome>,
   place: Place<Outcome>,
   // The questions above this leaf, along with any that were there and have been dropped.
   route: ProofOnly<List<Int>>,
@@ -103,10 +105,10 @@ pub fn Tree.ids(self) -> List<Id> {
   @nodes.leaves.keys().sorted()
 }
 
-pub fn Tree.outcomes(self, id: Id) -> read Map<Test, Outcome> {
+pub fn Tree.answers(self, id: Id) -> read Answers<Test, Outcome> {
   require @has(id)
 
-  @nodes.leaves[id].outcomes
+  @nodes.leaves[id].answers
 }
 
 pub fn Tree.outcome(self, id: Id, test: Test) -> read Outcome? {
@@ -130,7 +132,7 @@ pub fn Tree.tests(self) -> List<Test> {
       tests.has(test) == any each in ids[..done] { @outcome(each, test) is not none }
     }
 
-    tests.extend(@outcomes(id).keys())
+    tests.extend(@answers(id).tests())
   }
 
   tests.keys()
@@ -282,8 +284,8 @@ pub fn Tree.fork(self, a: Id, b: Id) -> Test {
 
     some(:question(number)) = @nodes.at(place) else panic("two entries never share a leaf")
     test = @nodes.questions[number].test
-    outcome = @nodes.leaves[a].outcomes[test]
-    if outcome != @nodes.leaves[b].outcomes[test] { return test }
+    outcome = @nodes.leaves[a].answers.outcomes[test]
+    if outcome != @nodes.leaves[b].answers.outcomes[test] { return test }
     place = :branch(number, outcome)
   }
 }
@@ -303,13 +305,14 @@ pub inline fn Tree.add(edit self, id: Id, take outcomes: Map<Test, Outcome>, sep
   }
 
   (place, route) = @descend(outcomes)
+  leaf = Leaf { answers: Answers.new(outcomes), place, route }
   match @nodes.at(place) {
     some(:leaf(rival)) => {
       test = separator else panic("an entry that meets another needs a separator")
-      @add_beside(rival, test, id, Leaf { outcomes, place, route })
+      @add_beside(rival, test, id, leaf)
     }
     else => {
-      @nodes.leaves[id] = Leaf { outcomes, place, route }
+      @nodes.leaves[id] = leaf
       @nodes.hang(place, :leaf(id))
     }
   }
@@ -335,17 +338,18 @@ fn Tree.separates(self, test: Test, id: Id, outcomes: Map<Test, Outcome>) -> Boo
 // Puts a new question in a rival's place, with the rival and the new leaf below it.
 fn Tree.add_beside(edit self, rival: Id, test: Test, id: Id, take leaf: Leaf<Test, Outcome>) {
   proved require not @has(id) and @nodes.at(leaf.place) == :leaf(rival)
-  proved require @nodes.leads_to(leaf.outcomes, leaf.route, leaf.place)
-  require @separates(test, rival, leaf.outcomes)
+  proved require @nodes.leads_to(leaf.answers.outcomes, leaf.route, leaf.place)
+  require @separates(test, rival, leaf.answers.outcomes)
   claim never panics except [count_up]
-  claim @has(id) and every each: Test { @outcome(id, each) == (old leaf).outcomes.get(each) }
+  claim @has(id)
+    and every each: Test { @outcome(id, each) == (old leaf).answers.outcomes.get(each) }
   claim every other: Id { other == id or @is_same_entry(other, old self) }
   claim @extends_path(old self, rival, test, id)
 
   prove @nodes.place_of(:leaf(rival)) == leaf.place and @has(rival)
   number = @next_question
-  ours: Place<Outcome> = :branch(number, leaf.outcomes[test])
-  theirs: Place<Outcome> = :branch(number, @nodes.leaves[rival].outcomes[test])
+  ours: Place<Outcome> = :branch(number, leaf.answers.outcomes[test])
+  theirs: Place<Outcome> = :branch(number, @nodes.leaves[rival].answers.outcomes[test])
   @next_question = count_up(number)
   place = leaf.place
   @nodes.questions[number] = Question { test, branches: Map(), place }
@@ -447,7 +451,7 @@ pub fn Tree.record(edit self, id: Id, take test: Test, take outcome: Outcome) {
   claim every each: Id { @path_of(each) == (old self).path_of(each) }
   claim @ids() == (old self).ids()
 
-  @nodes.leaves[id].outcomes[test] = outcome
+  @nodes.leaves[id].answers.add(test, outcome)
 }
 
 // Drops every outcome of a test that no question asks, and returns how many there were.
@@ -480,24 +484,11 @@ pub fn Tree.forget(edit self, test: Test) -> Int {
     invariant every number: Int { @nodes.test_of(number) != test }
 
     spec before = @nodes
-    drop_outcome(edit @nodes.leaves[id].outcomes, test)
+    @nodes.leaves[id].answers.forget(test)
     proof routes_survive_forgetting(before, @nodes, test)
   }
 
   takers.size
-}
-
-// Keeps the other outcomes in order, as `swap_remove` wouldn't, since `tests` lists them that way.
-fn drop_outcome<Test: Key + Copy + Owned, Outcome: Key + Copy + Owned>(
-  edit outcomes: Map<Test, Outcome>,
-  test: Test,
-) {
-  claim every each: Test {
-    outcomes.get(each) == if each == test { none } else { (old outcomes).get(each) }
-  }
-
-  outcomes.retain((each, _) => each != test)
-  outcomes.shrink_to_fit()
 }
 
 // Grows a second tree from the same entries and outcomes, by the given additions.
@@ -510,7 +501,7 @@ pub fn Tree.regrown(self, plan: [Addition<Test>]) -> Tree<Test, Outcome> {
       if grown.has(id) { grown.is_same_entry(id, self) }
     }
 
-    grown.add(step.id, @outcomes(step.id), step.separator)
+    grown.add(step.id, @answers(step.id).in_order(), step.separator)
   }
 
   if not @nodes.leaves.all((id, _) => grown.has(id)) { panic("the plan leaves out an entry") }
@@ -521,7 +512,7 @@ pub fn Tree.regrown(self, plan: [Addition<Test>]) -> Tree<Test, Outcome> {
 fn Nodes.outcome(self, id: Id, test: Test) -> read Outcome? {
   from self
 
-  (try @leaves.get(id)).outcomes.get(test)
+  (try @leaves.get(id)).answers.outcomes.get(test)
 }
 
 fn Nodes.at(self, place: Place<Outcome>) -> Node? {

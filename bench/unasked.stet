@@ -1,9 +1,9 @@
 // Times forgetting each test that a tuned map no longer asks, and checks the answers. The time
 // should grow as the number of dropped outcomes does, whatever the map's shape and the order of the
 // calls. Recording those outcomes grows that way too, so it's the yardstick on any machine.
-import ./numbers { Numbers, Question, ask, timed }
 import questionmap { Cost }
 import random
+import ./numbers { Numbers, Question, ask, timed }
 
 type Order = listed | reversed | shuffled
 

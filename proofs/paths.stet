@@ -35,7 +35,7 @@ proof fn Tree.reaches_its_leaf(self, id: Id, place: Place<Outcome>) {
   @passes_only_its_route(id, place)
   if @nodes.at(place) is some(:question(number)) {
     below: Place<Outcome> =
-      :branch(number, @nodes.leaves[id].outcomes[@nodes.questions[number].test])
+      :branch(number, @nodes.leaves[id].answers.outcomes[@nodes.questions[number].test])
     @reaches_its_leaf(id, below)
   }
 }
@@ -179,7 +179,7 @@ proof fn Tree.asks_a_new_test(self, place: Place<Outcome>, number: Int) {
     if @passes(id, place) { @path_of(id).has(test) }
   } by {
     @passes_only_its_route(id, place)
-    @reaches_its_leaf(id, :branch(number, @nodes.leaves[id].outcomes[test]))
+    @reaches_its_leaf(id, :branch(number, @nodes.leaves[id].answers.outcomes[test]))
   }
 }
 

@@ -86,7 +86,7 @@ spec fn Nodes.has_new_fork(
     and @route_of(id) == leaf.route + [number]
     and @route_of(rival) == before.route_of(rival) + [number]
     and every each: Test {
-      @outcome(id, each) == leaf.outcomes.get(each)
+      @outcome(id, each) == leaf.answers.outcomes.get(each)
         and @outcome(rival, each) == before.outcome(rival, each)
     }
 }
@@ -102,13 +102,14 @@ proof fn routes_survive_fork<Test: Key + Copy + Owned, Outcome: Key + Copy + Own
   ours: Place<Outcome>,
   leaf: Leaf<Test, Outcome>,
 ) {
-  require before.all_keep_to_routes() and before.leads_to(leaf.outcomes, leaf.route, leaf.place)
+  require before.all_keep_to_routes()
+    and before.leads_to(leaf.answers.outcomes, leaf.route, leaf.place)
   require before.at(leaf.place) == :leaf(rival)
     and before.leaves.has(rival)
     and not before.leaves.has(id)
   require before.test_of(number) is none
     and every other: Id { not before.route_of(other).has(number) }
-  require leaf.outcomes.get(test) is some(outcome) and ours == :branch(number, outcome)
+  require leaf.answers.outcomes.get(test) is some(outcome) and ours == :branch(number, outcome)
   require before.outcome(rival, test) is some(outcome) and theirs == :branch(number, outcome)
   require ours != theirs
   require after.has_new_fork(before, number, test, rival, theirs, id, ours, leaf)
