@@ -52,9 +52,18 @@ type Nodes<Test: Key + Copy + Owned, Outcome: Key + Copy + Owned> {
   leaves: Map<Id, Leaf<Test, Outcome>>,
 }
 
+// Which entries have taken each test, oldest first, and which tests the questions ask.
+type Index<Test: Key + Copy + Owned> { takers: Map<Test, List<Id>>, asked: Set<Test> }
+
+// How forgetting finds where a test is used. Keeping an index up to date would slow every other
+// change, so those discard it. Forgetting scans the entries, and counts its scans, until they've
+// taken as long as building an index would.
+type Finder<Test: Key + Copy + Owned> = scans(Int) | index(Index<Test>)
+
 pub type Tree<Test: Key + Copy + Owned, Outcome: Key + Copy + Owned> {
   nodes: Nodes<Test, Outcome>,
   next_question: Int where it >= 0,
+  finder: Finder<Test> = :scans(0),
 }
   // Each node hangs in one place, and knows which.
   claim every place: Place<Outcome> {
@@ -143,6 +152,7 @@ pub fn Tree.asks(self, test: Test) -> Bool {
   claim result == any id: Id { @path_of(id).has(test) }
 
   proof @paths_have_the_questions(test)
+  if @finder is :index(index) { return index.asked.has(test) }
   @nodes.questions.any((_, question) => question.test == test)
 }
 
@@ -304,6 +314,7 @@ pub inline fn Tree.add(edit self, id: Id, take outcomes: Map<Test, Outcome>, sep
     }
   }
 
+  @finder = :scans(0)
   (place, route) = @descend(outcomes)
   leaf = Leaf { answers: Answers.new(outcomes), place, route }
   match @nodes.at(place) {
@@ -412,6 +423,7 @@ pub fn Tree.remove(edit self, id: Id) {
   claim not @has(id)
   claim every other: Id { other == id or @is_same_entry(other, old self) }
 
+  @finder = :scans(0)
   leaf = @nodes.leaves.swap_remove(id) else panic("the entry is in the tree")
   prove (old @nodes).place_of(:leaf(id)) == leaf.place and (old @nodes).at(leaf.place) == :leaf(id)
   :branch(number, outcome) = leaf.place else {
@@ -451,6 +463,7 @@ pub fn Tree.record(edit self, id: Id, take test: Test, take outcome: Outcome) {
   claim every each: Id { @path_of(each) == (old self).path_of(each) }
   claim @ids() == (old self).ids()
 
+  @finder = :scans(0)
   @nodes.leaves[id].answers.add(test, outcome)
 }
 
@@ -468,7 +481,15 @@ pub fn Tree.forget(edit self, test: Test) -> Int {
     }
   }
 
-  takers = @ids().filter(id => @outcome(id, test) is not none)
+  if @finder is :scans(count) {
+    @finder = if count < @nodes.outcomes_per_leaf() { :scans(count + 1) } else { :index(@index()) }
+  }
+
+  takers = match edit @finder {
+    :scans(_) => @ids().filter(id => @outcome(id, test) is not none)
+    :index(index) => index.takers.swap_remove(test) else []
+  }
+
   for done, id in takers {
     invariant every each: Id {
       every other: Test {
@@ -489,6 +510,15 @@ pub fn Tree.forget(edit self, test: Test) -> Int {
   }
 
   takers.size
+}
+
+fn Tree.index(self) -> Index<Test> {
+  var takers = Map<Test, List<Id>>()
+  for id in @ids() {
+    for test, _ in @answers(id).outcomes { takers.get_or_insert(test, []).push(id) }
+  }
+
+  Index { takers, asked: Set.of(@nodes.questions.map((_, question) => question.test)) }
 }
 
 // Grows a second tree from the same entries and outcomes, by the given additions.
@@ -513,6 +543,12 @@ fn Nodes.outcome(self, id: Id, test: Test) -> read Outcome? {
   from self
 
   (try @leaves.get(id)).answers.outcomes.get(test)
+}
+
+fn Nodes.outcomes_per_leaf(self) -> Int {
+  var total = 0
+  for _, leaf in @leaves { total += leaf.answers.outcomes.size }
+  total / max(@leaves.size, 1)
 }
 
 fn Nodes.at(self, place: Place<Outcome>) -> Node? {

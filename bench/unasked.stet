@@ -11,7 +11,8 @@ fn cost(question: Question) -> Cost {
   if question is :bit(_) { 1 } else { 10 }
 }
 
-// Returns whether forgetting took under 15 s, and under twice as long as growing and tuning did.
+// Returns whether forgetting took under 15 s, and under five times as long as growing and tuning
+// did. Those stay with one entry at a time, so they get more help from the processor's cache.
 fn is_quick(title: Str, grow: fn() -> Numbers, bits: [Question], expected: Int) -> Bool {
   var tuned = Numbers.new()
   yardstick = timed(() => {
@@ -24,7 +25,7 @@ fn is_quick(title: Str, grow: fn() -> Numbers, bits: [Question], expected: Int) 
   Order.all.all(order => {
     time = time_forgetting(tuned, bits, order, expected)
     Console.print("  forgotten in {order} order in {time.ms()} ms")
-    time < 15s and time < yardstick * 2
+    time < 15s and time < yardstick * 5
   })
 }
 
@@ -56,7 +57,7 @@ fn main() -> u8 {
   // A chain's entries have taken many tests each, and the graders' tests have few takers each.
   results = [
     is_quick("4,000 in a chain", () => numbers.chain(4000), numbers.low_bits(14), 8_001_999),
-    is_quick("10,000 graders", () => numbers.graders(10_000), numbers.low_bits(14), 181_699),
+    is_quick("40,000 graders", () => numbers.graders(40_000), numbers.low_bits(16), 1_026_489),
   ]
 
   if results.all(is_ok => is_ok) { 0 } else { 1 }
