@@ -19,6 +19,7 @@ None.
 13. Exploring never raises the total cost, or loses or changes an entry or a recorded outcome, even if a run fails.
 14. Forgetting a test loses or changes no entry, and no outcome of any other test.
 15. The number that forgetting reports is exactly the number of outcomes that it dropped.
+16. A refusal to forget names all the entries that need the test, and no others. Once I've recorded, for each of them, one other test that tells them all apart, forgetting succeeds.
 
 ## Other rules
 - An item whose outcome no entry has given is added as a new branch, without asking the judge.

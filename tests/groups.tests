@@ -1,5 +1,6 @@
 // What a refusal to forget names. A key is a number.
-import questionmap { QuestionMap, StillNeeded }
+import questionmap { Id, QuestionMap, StillNeeded }
+import random
 
 type Question = bit(Int) | serial_number
 type Numbers = QuestionMap<Int, (), Question, Int>
@@ -34,4 +35,67 @@ test "two tries are enough to forget a test that 16,384 entries need" {
   }
 
   expect map.forget(:bit(13)) == 16_384
+}
+
+// Below, a device is its outcomes for five tests, and for a last one that names it.
+type Device = List<Int>
+type Devices = QuestionMap<Device, (), Int, Int>
+
+const naming = 5
+
+fn answer(device: Device, test: Int) -> Int { device[test] }
+
+// Some entries were removed, and each test is on record for none, some or all of the rest.
+fn random_map(edit rng: random.Rng) -> Devices {
+  var map = Devices.new()
+  for number in 0..12 {
+    device = List.filled_by(naming, test => rng.below(2 + test % 2)) + [number]
+    first = rng.below(naming)
+    tests = List.filled_by(naming, at => (first + at) % naming)
+    _ = map.find_or_insert(device, (), answer, (a, b) => {
+      :separated_by(tests.first_where(test => a[test] != b[test]) else return :same)
+    })
+  }
+
+  size = 3 + rng.below(7)
+  while map.size() > size { _ = map.remove(map.ids()[rng.below(map.size())]) }
+  for test in 0..naming {
+    percent = [0, 0, 50, 90, 100][rng.below(5)]
+    for id in map.ids() {
+      if rng.below(100) < percent { map.record(id, test, answer) }
+    }
+  }
+
+  if rng.chance(0.5) { _ = map.reorganize(test => 1 + test) }
+  map
+}
+
+// Finds the groups by the ticket's own words, trying every set of entries.
+fn groups_that_need(map: Devices, unwanted: Int) -> List<List<Id>> {
+  var sets: List<List<Id>> = [[]]
+  for id in map.ids() { sets.append(sets.map(set => set + [id])) }
+  others = map.tests().filter(test => test != unwanted)
+  sets.retain(set => set.size >= 2 and not others.any(test => splits(map, test, set)))
+  sets.filter(set => not sets.any(larger => is_part_of(set, larger))).sorted()
+}
+
+fn splits(map: Devices, test: Int, set: [Id]) -> Bool {
+  set.all(id => map.outcome(id, test) is not none)
+    and set.any(id => map.outcome(id, test) != map.outcome(set[0], test))
+}
+
+fn is_part_of(set: [Id], larger: [Id]) -> Bool {
+  set.size < larger.size and set.all(id => larger.has(id))
+}
+
+test "a refusal names just the entries that need the test, so the second try succeeds" (seed: u32) {
+  var rng = random.new(seed)
+  before = random_map(edit rng)
+  for test in 0..naming {
+    var map = copy before, named = List<Id>()
+    _ = map.forget(test) catch StillNeeded { entries } { named = entries }
+    expect named == groups_that_need(before, test).flat_map(group => group).sorted()
+    for id in named { map.record(id, naming, answer) }
+    expect map.forget(test) succeeds
+  }
 }
