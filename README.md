@@ -112,13 +112,14 @@ With 10,000 entries, its own work took under 2 s for the first three shapes. For
 Outcomes go in two ways: you remove their entry, or you forget their test. `forget` runs no tests. Afterward the test isn't listed, the others are listed in the same order, and `reorganize` can't bring it back. It's no ban: if you record, survey, offer or supply it later, it's run afresh. Forgetting a test that no entry has taken returns 0.
 
 - **If the tree asks the test, other recorded tests stand in for it.** Only the paths that had it change. `forget` doesn't know your costs, so the total may rise, and it's worth calling `reorganize` or `explore` next.
-- **If no tree can do without it, the call fails with `StillNeeded`, and changes nothing.** That's usual in a freshly grown map, whose entries have taken only the tests on their own paths. The failure's `entries` are a group that no other test splits, of those that they've all taken. `record` one that does for each of them, or remove some, and try again. It may then name another group.
+- **If no tree can do without it, the call fails with `StillNeeded`, and changes nothing.** That's usual in a freshly grown map, whose entries have taken only the tests on their own paths. The failure's `groups` name all the entries that need the test, and no others. A group is two entries or more that no other test splits, of those that they've all taken, and that isn't part of a larger such set. No entry is in two. Each lists its entries oldest first, and the groups come in the order of their oldest entries.
+- **Two tries are enough.** For each group, `record` one other test that tells all its entries apart, such as a serial number, or remove all but one of them. Forgetting then succeeds.
 
 With `marks` from above, before it's explored:
 
 ```stet
-_ = marks.forget(99) catch questionmap.StillNeeded { entries } {
-  Console.print("{entries.size} entries need that test.")
+_ = marks.forget(99) catch questionmap.StillNeeded { groups } {
+  for group in groups { Console.print("{group.size} entries need that test.") }
 }
 ```
 

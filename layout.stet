@@ -44,8 +44,8 @@ type Group {
   ruled_out: Set<Int> = Set(),
 }
 
-// No test that may be asked tells these rows apart.
-pub data Inseparable { members: Layout }
+// No test that may be asked tells apart the rows of any of these groups.
+pub data Inseparable { groups: List<Layout> }
 
 // Returns a table with no outcomes.
 pub fn Table.new(row_count: Size, costs: [Cost]) -> Table {
@@ -164,7 +164,7 @@ fn Table.lay_out_without(self, test: Int, group: Group) -> Layout? {
   var whole = Group { members: group.members, ruled_out: group.ruled_out }
   whole.ruled_out.add(test)
   @lay_out(whole, part => {
-    @usable_tests(edit part).first() else fail Inseparable { members: part.members }
+    @usable_tests(edit part).first() else fail Inseparable { groups: [part.members] }
   }) catch Inseparable { .. } {
     none
   }
@@ -172,13 +172,22 @@ fn Table.lay_out_without(self, test: Int, group: Group) -> Layout? {
 
 // Puts the most telling of the other tests wherever a tree asks this one, and keeps the rest of its
 // questions. As above, it only fails if no tree can do without the test.
+//
+// The failure has every set of rows that no other test splits, and that isn't part of a larger one.
+// No other question parts such a set on the way down, since its rows would all have taken that
+// test, and so answer it alike.
 pub fn Table.replace_test(self, test: Int, take layout: Layout) -> Layout fails Inseparable {
-  @lay_out(Group { members: layout, ruled_out: Set.of([test]) }, group => {
+  var groups = List<Layout>()
+  replaced = @lay_out(Group { members: layout, ruled_out: Set.of([test]) }, group => {
     first = first_test(group.members)
     if first != test { return first }
-    if @usable_tests(edit group).is_empty() { fail Inseparable { members: group.members } }
-    @most_telling_test(edit group)
+    if not @usable_tests(edit group).is_empty() { return @most_telling_test(edit group) }
+    groups.push(group.members)
+    test
   })
+
+  if not groups.is_empty() { fail Inseparable { groups } }
+  replaced
 }
 
 // Returns the test at the top of a tree.

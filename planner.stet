@@ -13,13 +13,13 @@ pub type Planner<Test: Key + Copy + Owned, Outcome: Key + Copy + Owned> {
   best: Layout,
 }
 
-// Of the tests that all these entries have taken, just one gets different outcomes from them. They
-// are listed oldest first.
-pub data StillNeeded { entries: List<Id> }
+// Of the tests that all of a group's entries have taken, just one gets different outcomes from
+// them. Each group lists its entries oldest first, and they come in the order of their oldest.
+pub data StillNeeded { groups: List<List<Id>> }
 
 StillNeeded is Shown {
   fn text(self) -> Text {
-    "the test is still needed to tell {@entries.size} entries apart"
+    "the test is still needed to tell {@groups.sum(group => group.size)} entries apart"
   }
 }
 
@@ -60,8 +60,9 @@ pub fn plan_without<Test: Key + Copy + Owned, Outcome: Key + Copy + Owned>(
 ) -> List<Addition<Test>> fails StillNeeded {
   var planner = Planner.of(current, _ => 1)
   number = number_of(edit planner.tests, test)
-  planner.best = planner.table.replace_test(number, planner.best) catch Inseparable { members } {
-    fail StillNeeded { entries: members.map(member => planner.ids[member.row]).sorted() }
+  planner.best = planner.table.replace_test(number, planner.best) catch Inseparable { groups } {
+    named = groups.map(members => members.map(member => planner.ids[member.row]).sorted())
+    fail StillNeeded { groups: named.sorted_by(group => group[0]) }
   }
 
   planner.plan()

@@ -41,8 +41,10 @@ NotSeparating<Test, Outcome> is Shown {
   }
 }
 
-// A test wasn't forgotten, since it's the only one that all of these `entries` have taken and that
-// they don't answer alike.
+// A test wasn't forgotten, since these `groups` of entries need it. A group is two entries or more
+// that no other test splits, of those that they've all taken, and isn't part of a larger such set.
+// Every group is named. Each lists its entries oldest first, and they come in the order of their
+// oldest entries.
 pub type StillNeeded = planner.StillNeeded
 
 // What it takes to run a test once, in any unit.

@@ -2,20 +2,26 @@
 import questionmap { QuestionMap }
 
 pub type Position = Int where 0 <= it < 64
-pub type Question = bit(Position) | equals(Int) | at_least(Int)
-pub type Numbers = QuestionMap<Int, (), Question, Bool>
+pub type Question = bit(Position) | equals(Int) | at_least(Int) | serial_number
+pub type Numbers = QuestionMap<Int, (), Question, Int>
 
-pub fn ask(key: Int, question: Question) -> Bool {
+pub fn ask(key: Int, question: Question) -> Int {
   match question {
-    :bit(at) => ((key >> at) & 1) == 1
-    :equals(number) => key == number
-    :at_least(number) => key >= number
+    :bit(at) => (key >> at) & 1
+    :equals(number) => Int(key == number)
+    :at_least(number) => Int(key >= number)
+    :serial_number => key
   }
 }
 
 // Inserts the keys in rising order. The judge supplies "is it the stored key?".
 pub fn chain(size: Size) -> Numbers {
   grow(List.filled_by(size, key => key), (_, stored) => :equals(stored))
+}
+
+// Inserts the keys in rising order. The judge supplies the lowest bit in which two differ.
+pub fn bitwise(size: Size) -> Numbers {
+  grow(List.filled_by(size, key => key), (a, b) => :bit(Position(Int(u64(a ^ b).trailing_zeros()))))
 }
 
 // Inserts the keys in a scattered order. The judge supplies the lowest "is it at least …?" that

@@ -114,7 +114,7 @@ test "a forgotten test is run afresh when the judge supplies it" {
 test "the only test that separates two entries isn't forgotten" {
   var map = fresh()
   key = each(0..3)
-  expect map.forget(:equals(key)) fails StillNeeded { entries } and entries == map.ids()[key..]
+  expect map.forget(:equals(key)) fails StillNeeded { groups } and groups == [copy map.ids()[key..]]
   expect snapshot(map) == snapshot(fresh())
   expect_keys_are_found(map)
 }
@@ -122,7 +122,7 @@ test "the only test that separates two entries isn't forgotten" {
 test "a refused test can be forgotten once the named entries have taken another, or are gone" {
   var map = fresh()
   ids = map.ids()
-  expect map.forget(:equals(2)) fails StillNeeded { entries } and entries == ids[2..]
+  expect map.forget(:equals(2)) fails StillNeeded { groups } and groups == [copy ids[2..]]
   if each(false, true) {
     for id in ids[2..] { map.record(id, low_bit, ask) }
     expect map.forget(:equals(2)) == 2 and map.path(ids[3]) == [:equals(0), :equals(1), low_bit]
@@ -161,7 +161,7 @@ test "a test is still needed if each pair differs in another, but none was taken
     for key in [a, b] { map.record(ids[key], "{a} or {b}", (each, _) => each) }
   }
 
-  expect map.forget("which") fails StillNeeded { entries } and entries == ids
+  expect map.forget("which") fails StillNeeded { groups } and groups == [ids]
   map.survey("0 or 1", (each, _) => each)
   expect map.forget("which") == 3 and map.separator(ids[1], ids[2]) == "0 or 1"
 }

@@ -27,13 +27,61 @@ fn bitwise(size: Int) -> Numbers {
   map
 }
 
+// Expects a refusal that changes nothing, and returns the keys in each of its groups.
+fn refusal(edit map: Numbers, test: Question) -> List<List<Int>> {
+  before = snapshot(map)
+  map.forget(test) catch StillNeeded { groups } {
+    expect snapshot(map) == before
+    return groups.map(group => group.map(id => copy map.key(id) else panic("it's stored")))
+  }
+
+  panic("the test was forgotten")
+}
+
+fn snapshot(map: Numbers) -> (List<Question>, List<(List<Question>?, List<Int?>)>) {
+  tests = map.tests()
+  (tests, map.ids().map(id => (map.path(id), tests.map(test => copy map.outcome(id, test)))))
+}
+
+fn record_for(edit map: Numbers, keys: [Int], test: Question) {
+  ids = map.ids()
+  for key in keys { map.record(ids[key], test, ask) }
+}
+
+test "a refusal names every group, and drops one once it has taken another test" {
+  var map = bitwise(8)
+  expect refusal(edit map, :bit(2)) == [[0, 4], [1, 5], [2, 6], [3, 7]]
+  expect map.forget(:bit(2)) fails StillNeeded(refused)
+    and "{refused}" == "the test is still needed to tell 8 entries apart"
+  record_for(edit map, [0, 4], :serial_number)
+  expect refusal(edit map, :bit(2)) == [[1, 5], [2, 6], [3, 7]]
+  record_for(edit map, [1, 5, 2, 6, 3, 7], :serial_number)
+  expect map.forget(:bit(2)) == 8
+  expect map.ids().all(id => map.path(id) == [:bit(0), :bit(1), :serial_number])
+}
+
+test "entries that don't need the test aren't named, and keep their paths" {
+  var map = bitwise(6)
+  expect refusal(edit map, :bit(2)) == [[0, 4], [1, 5]]
+  record_for(edit map, [0, 4, 1, 5], :serial_number)
+  expect map.forget(:bit(2)) == 4
+  expect map.ids()[2..4].all(id => map.path(id) == [:bit(0), :bit(1)])
+}
+
+test "a test only splits a group once all its entries have taken it" {
+  var map = bitwise(5)
+  expect refusal(edit map, :bit(0)) == [[0, 1, 4], [2, 3]]
+  record_for(edit map, [1], :bit(2))
+  expect refusal(edit map, :bit(0)) == [[0, 1], [2, 3]]
+}
+
 test "two tries are enough to forget a test that 16,384 entries need" {
   set_time_limit(120s)
   var map = bitwise(16_384)
-  _ = map.forget(:bit(13)) catch StillNeeded { entries } {
-    for id in entries { map.record(id, :serial_number, ask) }
-  }
-
+  groups = refusal(edit map, :bit(13))
+  expect groups.size == 8192
+  for key, group in groups { expect group == [key, key + 8192] }
+  record_for(edit map, groups.flat_map(group => group), :serial_number)
   expect map.forget(:bit(13)) == 16_384
 }
 
@@ -92,10 +140,10 @@ test "a refusal names just the entries that need the test, so the second try suc
   var rng = random.new(seed)
   before = random_map(edit rng)
   for test in 0..naming {
-    var map = copy before, named = List<Id>()
-    _ = map.forget(test) catch StillNeeded { entries } { named = entries }
-    expect named == groups_that_need(before, test).flat_map(group => group).sorted()
-    for id in named { map.record(id, naming, answer) }
+    var map = copy before, named = List<List<Id>>()
+    _ = map.forget(test) catch StillNeeded { groups } { named = groups }
+    expect named == groups_that_need(before, test)
+    for id in named.flat_map(group => group) { map.record(id, naming, answer) }
     expect map.forget(test) succeeds
   }
 }

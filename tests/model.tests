@@ -150,11 +150,17 @@ fn World.forget(edit self, probe: Probe) {
   before = copy @map
   is_needed = not @can_do_without(probe, @stored.map(each => each.device))
   unaffected = @stored.filter(each => not @asked(each).has(probe))
-  dropped = @map.forget(probe) catch StillNeeded { entries } {
+  dropped = @map.forget(probe) catch StillNeeded { groups } {
     expect is_needed and snapshot(@map) == snapshot(before)
-    named = @stored.filter(each => entries.has(each.id))
-    expect entries == named.map(each => each.id)
-    expect @telling_probes(named.map(each => each.device)) == [probe]
+    for group in groups {
+      named = @stored.filter(each => group.has(each.id))
+      expect group == named.map(each => each.id)
+      expect @telling_probes(named.map(each => each.device)) == [probe]
+    }
+
+    // With just one entry left of each group, nothing would need the probe.
+    rest = @stored.filter(each => not groups.any(group => group[1..].has(each.id)))
+    expect @can_do_without(probe, rest.map(each => each.device))
     return
   }
 
