@@ -2,13 +2,14 @@
 // numbers here.
 //
 // A test is only of use to a group of rows once they've all taken it. So this grows a tree from the
-// top, and holds a race in each group. The test that seems to give the most information for its
+// top, and holds a race in most groups. The test that seems to give the most information for its
 // cost is run on a growing sample, until another seems better or every row has taken it. The
 // group's own first question is in the race too, and needs no runs. The tree is then thrown away,
 // and the search builds its own from the outcomes.
 import random
 import ./exact
 import ./layout { Layout, Table }
+import ./pace { Pace }
 import ./tree { Cost }
 
 // With budget to spare, every test is tried on up to this many of a group's rows before the race.
@@ -50,6 +51,7 @@ type Group {
   guesses: List<Guess>,
   // How many questions these rows have been asked since one lowered their cost.
   unpaid: Int = 0,
+  pace: Pace = Pace.new(),
 }
 
 // A test in a race. `at` is its position in the group's guesses, which held `prior` at the start.
@@ -95,7 +97,7 @@ pub fn Explorer.next_run(edit self, table: Table) -> Run? {
     } else {
       group = try @pending.pop(is_more_urgent)
       if group.guesses.all(guess => table.costs[guess.test] > @left) { return none }
-      @start_race(table, group)
+      @visit(table, group)
     }
   }
 
@@ -113,15 +115,27 @@ fn is_more_urgent(a: Group, b: Group) -> Bool { (a.unpaid, a.mean_cost) > (b.unp
 
 fn mean_cost(table: Table, members: Layout) -> F64 { F64(table.cost(members)) / F64(members.size) }
 
+// Starts a race if it's the group's turn for one, and otherwise keeps its own first question.
+fn Explorer.visit(edit self, table: Table, take group: Group) {
+  size = group.members.size
+  share = F64(@left) * F64(size) / F64(@pending_rows)
+  @pending_rows -= size
+
+  test = layout.first_test(group.members)
+  if group.pace.take_turn(size, table.costs[test]) {
+    @start_race(table, group, share)
+  } else {
+    @ask(table, group, test)
+  }
+}
+
 // Enters each test that could lower a group's cost, and gives it a trial if the budget allows.
-fn Explorer.start_race(edit self, table: Table, take group: Group) {
+fn Explorer.start_race(edit self, table: Table, take group: Group, share: F64) {
   var rows = group.members.map(member => member.row)
   rows.sort_by_int(row => @ranks[row])
 
   // The group's share of the budget is spread over the tests, and the levels that are left to grow.
-  share = F64(@left) * F64(rows.size) / F64(@pending_rows)
   allowance = share / F64(group.guesses.size) / F64(rows.size).log2()
-  @pending_rows -= rows.size
 
   var runners = List<Runner>()
   for at, prior in group.guesses {
@@ -183,14 +197,15 @@ fn Race.best_test(self, table: Table) -> Int {
 
 fn cost_per_bit(table: Table, guess: Guess) -> F64 { F64(table.costs[guess.test]) / guess.bits }
 
-// Splits a group by the test that won its race.
+// Splits a group by the test that it's to be asked.
 fn Explorer.ask(edit self, table: Table, group: Group, test: Int) {
+  pace = group.pace.after(table.costs[test])
   for members in take table.split_by(group.members, test) {
     if members.size == 1 { continue }
     cost = mean_cost(table, members)
     has_paid = F64(table.costs[test]) + cost < group.mean_cost
     unpaid = if has_paid { 0 } else { group.unpaid + 1 }
-    @add(Group { members, mean_cost: cost, guesses: group.guesses, unpaid })
+    @add(Group { members, mean_cost: cost, guesses: group.guesses, unpaid, pace })
   }
 }
 

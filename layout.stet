@@ -10,6 +10,7 @@
 import bitset { BitSet }
 import ./column { Column }
 import ./exact
+import ./pace { Pace }
 import ./tree { Cost }
 
 // A row lists the tests that an entry has taken, and a test's column has its outcomes. The search
@@ -42,6 +43,8 @@ type Group {
   // Tests that aren't to be asked here. Those that all the rows are known to answer alike are
   // added, or a deep tree would check every test on the path again at each level.
   ruled_out: Set<Int> = Set(),
+  // With a pace, the earlier tree's question is kept without a choice until the next turn.
+  pace: Pace? = none,
 }
 
 // No test that may be asked tells apart the rows of any of these groups.
@@ -81,13 +84,22 @@ fn Table.all_rows(self) -> Group {
 }
 
 // Returns the cheapest tree that it finds, which costs no more than the one that it starts from.
-pub fn Table.search(self, take start: Layout) -> Layout {
+pub fn Table.search(self, take start: Layout) -> Layout { @search_with(start, @all_rows()) }
+
+// The same, but it tries other tests at only some levels of a deep tree.
+pub fn Table.paced_search(self, take start: Layout) -> Layout {
+  @search_with(start, Group { members: start, pace: Pace.new() })
+}
+
+// The greedy tree is grown from `whole`, and both trees are improved at its pace.
+fn Table.search_with(self, take start: Layout, take whole: Group) -> Layout {
   if @rows.is_empty() { return [] }
-  greedy = @lay_out(@all_rows(), group => @most_telling_test(edit group))
+  pace = whole.pace
+  greedy = @lay_out(whole, group => @most_telling_test(edit group))
   oddities = @oddities()
-  current = @improve(start, oddities)
+  current = @improve(start, oddities, pace)
   if greedy == start { return current }
-  fresh = @improve(greedy, oddities)
+  fresh = @improve(greedy, oddities, pace)
   if @cost(fresh) < @cost(current) { fresh } else { current }
 }
 
@@ -118,11 +130,11 @@ fn information(parts: [Layout]) -> F64 {
 }
 
 // Lays a tree out again and again, until neither that nor pruning lowers its cost.
-fn Table.improve(self, take start: Layout, oddities: Oddities) -> Layout {
+fn Table.improve(self, take start: Layout, oddities: Oddities, pace: Pace?) -> Layout {
   var best = start
   loop {
-    var next =
-      @lay_out(Group { members: best }, group => @best_test_to_ask_first(edit group, oddities))
+    whole = Group { members: best, pace }
+    var next = @lay_out(whole, group => @best_test_to_ask_first(edit group, oddities))
     if @cost(next) >= @cost(best) { next = @prune(best) }
     if @cost(next) >= @cost(best) { return best }
     best = next
@@ -278,7 +290,8 @@ fn Table.lay_out<E>(self, take whole: Group, choose: fn(edit Group) -> Int fails
       continue
     }
 
-    test = choose(edit group)
+    test = @kept_test(edit group) else choose(edit group)
+    pace = group.pace.map(above => above.after(@costs[test]))
     group.ruled_out.add(test)
     var parts = @split_by(group.members, test)
 
@@ -293,11 +306,18 @@ fn Table.lay_out<E>(self, take whole: Group, choose: fn(edit Group) -> Int fails
       }
 
       fork = if parts.is_empty() { group.fork } else { Fork { depth: group.depth, test } }
-      pending.push(Group { members, depth: group.depth + 1, fork, ruled_out })
+      pending.push(Group { members, depth: group.depth + 1, fork, ruled_out, pace })
     }
   }
 
   layout
+}
+
+// Returns the earlier tree's question, if the group's pace says to keep it.
+fn Table.kept_test(self, edit group: Group) -> Int? {
+  edit pace = try group.pace
+  test = first_test(group.members)
+  if pace.take_turn(group.members.size, @costs[test]) { none } else { test }
 }
 
 // Splits a tree by a test that all its rows have taken.

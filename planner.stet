@@ -91,8 +91,9 @@ pub fn Planner.learn(edit self, id: Id, test: Test, outcome: Outcome) {
 }
 
 // Searches with what it has learned. That starts from the best shape so far, since a search with
-// more outcomes can otherwise end with a dearer one.
-pub fn Planner.search_again(edit self) { @best = @table.search(@best) }
+// more outcomes can otherwise end with a dearer one. It's paced, since those outcomes can make a
+// full search far slower than the first one was.
+pub fn Planner.search_again(edit self) { @best = @table.paced_search(@best) }
 
 // Returns the additions that would grow the proposed tree from nothing.
 pub fn Planner.plan(take self) -> List<Addition<Test>> {
