@@ -1,5 +1,5 @@
 #!/bin/sh
-# Exploring 100,000 graders with all their listed tests on offer takes under half a minute.
+# Exploring with thousands of tests on offer takes time in step with the map and the runs.
 set -e
 stet build bench/listed.stet -o tmp/explore_listed
 tmp/explore_listed
