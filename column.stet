@@ -7,6 +7,8 @@ const missing = -1
 
 pub fn Column.new() -> Column { :sparse(Map()) }
 
+pub fn Column.is_empty(self) -> Bool { self is :sparse(outcomes) and outcomes.is_empty() }
+
 pub fn Column.get(self, row: Int) -> Int? {
   match self {
     :sparse(outcomes) => outcomes.get(row)

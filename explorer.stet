@@ -25,6 +25,16 @@ const drift = 0.1
 // Otherwise tests that are about as good would take turns, and each be run on most of the rows.
 const lead = 0.7
 
+// The most tests that stay in a race after their trials. If more are offered, each group has only a
+// shortlist of them, or the work would grow with the number of tests times the number of groups.
+const max_runners = 256
+
+// How many tests a group hands down on its shortlist, and how many each can add from its records.
+const shortlist_size = 64
+
+// A test that's thought to give fewer bits than this makes way for another.
+const promising_bits = 0.5
+
 // One test, to be run on one row.
 pub data Run { row: Int, test: Int }
 
@@ -34,6 +44,11 @@ pub type Explorer {
   left: Cost,
   // Each row's place in one shuffled order. Samples follow it, so a group reuses its parent's.
   ranks: List<Int>,
+  // The offered tests, and the lowest of their costs.
+  offered: Set<Int>,
+  cheapest: Cost?,
+  // Those that no row had taken at the start, cheapest first.
+  new_tests: List<Int>,
   race: Race? = none,
   // The groups that are waiting for a race, and how many rows they have.
   pending: Heap<Group> = Heap(),
@@ -49,6 +64,8 @@ type Group {
   members: Layout,
   mean_cost: F64,
   guesses: List<Guess>,
+  // How many of the new tests have joined a shortlist on the way here.
+  drawn: Int = 0,
   // How many questions these rows have been asked since one lowered their cost.
   unpaid: Int = 0,
   pace: Pace = Pace.new(),
@@ -73,7 +90,12 @@ pub fn Explorer.new(table: Table, start: Layout, offered: [Int], budget: Cost) -
   rows = List.filled_by(start.size, row => row)
   var ranks = copy rows, rng = random.new(0)
   rng.shuffle(edit ranks)
-  var explorer = Explorer { left: budget, ranks }
+
+  var new_tests = offered.filter(test => not table.is_taken(test))
+  rng.shuffle(edit new_tests)
+  new_tests.sort_by_int(test => table.costs[test])
+  cheapest = offered.map(test => table.costs[test]).min()
+  var explorer = Explorer { left: budget, ranks, offered: Set.of(offered), cheapest, new_tests }
 
   // With every outcome, the search is sure to find the cheapest tree for a few rows.
   runs_all = rows.size <= exact.max_rows and offered.sum(test => price(table, test, rows)) <= budget
@@ -82,7 +104,11 @@ pub fn Explorer.new(table: Table, start: Layout, offered: [Int], budget: Cost) -
   }
 
   if not runs_all {
-    guesses = offered.map(test => Guess { test })
+    // The first shortlist has every test that the budget would give a trial on two rows.
+    allowance = explorer.allowance(F64(budget), rows.size)
+    guesses = offered
+      .filter(test => not explorer.has_shortlists() or 2.0 * F64(table.costs[test]) <= allowance)
+      .map(test => Guess { test })
     explorer.add(Group { members: start, mean_cost: mean_cost(table, start), guesses })
   }
 
@@ -96,7 +122,7 @@ pub fn Explorer.next_run(edit self, table: Table) -> Run? {
       @continue_race(table, race)
     } else {
       group = try @pending.pop(is_more_urgent)
-      if group.guesses.all(guess => table.costs[guess.test] > @left) { return none }
+      if (try @cheapest) > @left { return none }
       @visit(table, group)
     }
   }
@@ -118,24 +144,28 @@ fn mean_cost(table: Table, members: Layout) -> F64 { F64(table.cost(members)) / 
 // Starts a race if it's the group's turn for one, and otherwise keeps its own first question.
 fn Explorer.visit(edit self, table: Table, take group: Group) {
   size = group.members.size
-  share = F64(@left) * F64(size) / F64(@pending_rows)
+  allowance = @allowance(F64(@left) * F64(size) / F64(@pending_rows), size)
   @pending_rows -= size
 
   test = layout.first_test(group.members)
   if group.pace.take_turn(size, table.costs[test]) {
-    @start_race(table, group, share)
+    @start_race(table, group, allowance)
   } else {
     @ask(table, group, test)
   }
 }
 
+// Returns what each test's trial may cost. A group's share of the budget is spread over the tests,
+// and the levels that are left to grow.
+fn Explorer.allowance(self, share: F64, size: Size) -> F64 {
+  share / F64(@offered.size) / F64(size).log2()
+}
+
 // Enters each test that could lower a group's cost, and gives it a trial if the budget allows.
-fn Explorer.start_race(edit self, table: Table, take group: Group, share: F64) {
+fn Explorer.start_race(edit self, table: Table, take group: Group, allowance: F64) {
   var rows = group.members.map(member => member.row)
   rows.sort_by_int(row => @ranks[row])
-
-  // The group's share of the budget is spread over the tests, and the levels that are left to grow.
-  allowance = share / F64(group.guesses.size) / F64(rows.size).log2()
+  if @has_shortlists() { @fill_shortlist(table, edit group, rows) }
 
   var runners = List<Runner>()
   for at, prior in group.guesses {
@@ -151,12 +181,41 @@ fn Explorer.start_race(edit self, table: Table, take group: Group, share: F64) {
   @race = Race { group, rows, holder, runners }
 }
 
+fn Explorer.has_shortlists(self) -> Bool { @offered.size > max_runners }
+
+// Fills the gaps in a group's shortlist with the new tests that are next in line. Then it adds the
+// best of those that the first of the group's shuffled rows have begun to take.
+fn Explorer.fill_shortlist(self, table: Table, edit group: Group, rows: [Int]) {
+  var guesses = Map.of(group.guesses, guess => (guess.test, guess))
+  for _ in 0..min(shortlist_size - group.guesses.size, @new_tests.size) {
+    test = @new_tests[group.drawn % @new_tests.size]
+    _ = guesses.get_or_insert(test, Guess { test })
+    group.drawn += 1
+  }
+
+  begun = table.begun_tests(rows.first_items(trial_size)).filter(test => @offered.has(test))
+  for test in begun.first_items(shortlist_size) {
+    _ = guesses.get_or_insert(test, Guess { test, bits: promising_bits })
+  }
+
+  group.guesses = guesses.values()
+}
+
+// Drops the tests that have done badly, and any that the groups below have no room for.
+fn Group.trim_shortlist(edit self) {
+  @guesses.retain(guess => guess.bits >= promising_bits)
+  @guesses.truncate(shortlist_size)
+}
+
 // Doubles the leader's sample, or ends the race if all the rows have taken the test that leads.
 fn Explorer.continue_race(edit self, table: Table, take race: Race) {
   race.update(table)
   test = race.best_test(table)
   known = sample_of(table, test, race.rows).size
-  if known == race.rows.size { return @ask(table, race.group, test) }
+  if known == race.rows.size {
+    if @has_shortlists() { race.group.trim_shortlist() }
+    return @ask(table, race.group, test)
+  }
 
   if @can_afford(table, test, race.rows) {
     wanted = if known < trusted_size { max(2, 2 * known) } else { race.rows.size }
@@ -184,6 +243,11 @@ fn Race.update(edit self, table: Table) {
     guess = @group.guesses[runner.at]
     guess.bits > 0.0 and cost_per_bit(table, guess) < cost_per_bit(table, @holder)
   })
+
+  if @runners.size > max_runners {
+    @runners.sort_by(runner => cost_per_bit(table, @group.guesses[runner.at]))
+    @runners.truncate(max_runners)
+  }
 }
 
 fn Race.best_test(self, table: Table) -> Int {
@@ -205,7 +269,14 @@ fn Explorer.ask(edit self, table: Table, group: Group, test: Int) {
     cost = mean_cost(table, members)
     has_paid = F64(table.costs[test]) + cost < group.mean_cost
     unpaid = if has_paid { 0 } else { group.unpaid + 1 }
-    @add(Group { members, mean_cost: cost, guesses: group.guesses, unpaid, pace })
+    @add(Group {
+      members,
+      mean_cost: cost,
+      guesses: group.guesses,
+      drawn: group.drawn,
+      unpaid,
+      pace,
+    })
   }
 }
 

@@ -33,6 +33,9 @@ type Oddities = List<List<Int>>
 // A fork, and a position in a layout.
 type Mark { fork: Fork, at: Int }
 
+// How some rows answered one test.
+type Tally { first: Int, takers: Int = 0, is_alike: Bool = true }
+
 // The rows that reach one place in a tree that's being laid out.
 type Group {
   // What's left of the earlier tree, for just these rows.
@@ -64,6 +67,25 @@ pub fn Table.outcome(self, row: Int, test: Int) -> Int? { @columns[test].get(row
 
 fn Table.known_outcome(self, row: Int, test: Int) -> Int {
   @outcome(row, test) else panic("the row has taken this test")
+}
+
+pub fn Table.is_taken(self, test: Int) -> Bool { not @columns[test].is_empty() }
+
+// Lists the tests that some of these rows have taken, apart from those that they all answered
+// alike. The ones that got two outcomes come first, and then the cheap and the most taken.
+pub fn Table.begun_tests(self, rows: [Int]) -> List<Int> {
+  var tallies = Map<Int, Tally>()
+  for row in rows {
+    for test in @rows[row] {
+      outcome = @known_outcome(row, test)
+      edit tally = tallies.get_or_insert(test, Tally { first: outcome })
+      tally.takers += 1
+      if outcome != tally.first { tally.is_alike = false }
+    }
+  }
+
+  tallies.retain((_, tally) => not tally.is_alike or tally.takers < rows.size)
+  tallies.keys().sorted_by(test => (tallies[test].is_alike, @costs[test], -tallies[test].takers))
 }
 
 // Keeps a row's outcome for a test that it hadn't taken.

@@ -36,6 +36,16 @@ fn fresh(size: Int = 4) -> Numbers {
   map
 }
 
+// The same, but the judge supplies "which key is it?".
+fn named(size: Int) -> Numbers {
+  var map = Numbers.new()
+  for key in 0..size {
+    _ = map.find_or_insert(key, (), ask, (_, _) => :separated_by(:which))
+  }
+
+  map
+}
+
 fn report(runs: Int, spent: Cost, cost_before: i128, cost_after: i128) -> Exploration {
   Exploration { runs, spent, cost_before, cost_after }
 }
@@ -149,10 +159,7 @@ test "a dear test is worth running if the tree is dearer still" {
 }
 
 test "a budget that can't replace a dear test for every entry replaces it for some" {
-  var map = Numbers.new()
-  for key in 0..256 {
-    _ = map.find_or_insert(key, (), ask, (_, _) => :separated_by(:which))
-  }
+  var map = named(256)
 
   // Seven bits for each entry would save nothing.
   done = map.explore(cost, ask, List.filled_by(8, at => Question.bit(at)), 256 * 5)
@@ -172,4 +179,32 @@ test "a chain of graders is balanced for under a third of a survey's cost" {
   done = map.explore(_ => 1, passes, scores, 1500)
   expect done.cost_before == 5150 and done.cost_after <= 850 and done.spent <= 1500
   for mark, id in ids { expect map.find(mark, passes, (a, b) => a == b) == id }
+}
+
+// So many tests are offered below that each group has only a shortlist of them.
+
+test "a budget that can try every test finds the few good ones among a thousand" {
+  var map = named(16), offered = List.filled_by(1000, at => Question.equals(100 + at))
+  at = each(0, 500, 1000)
+  for bit in 0..4 { offered.insert(at, :bit(bit)) }
+  done = map.explore(test => priced(test, 1, 1), ask, offered, 1_000_000)
+  expect done.cost_before == 16 * 30 and done.cost_after == 16 * 4
+}
+
+test "a small budget goes to new tests before the listed ones" {
+  var map = fresh(400)
+  offered = map.tests() + List.filled_by(9, at => Question.bit(at))
+  done = map.explore(_ => 1, ask, offered, 5000)
+  expect done.cost_before == 80_199 and done.cost_after <= 4000 and done.spent <= 5000
+}
+
+test "the one run that a cheap test lacks is found among a thousand others" {
+  var map = named(32)
+  bits = List.filled_by(5, at => Question.bit(at))
+  for bit in bits {
+    for id in map.ids()[Int(bit == low_bit)..] { map.record(id, bit, ask) }
+  }
+
+  offered = List.filled_by(1000, at => Question.equals(100 + at)) + bits
+  expect map.explore(test => priced(test, 1, 1), ask, offered, 1) == report(1, 1, 32 * 30, 32 * 5)
 }
