@@ -104,10 +104,10 @@ pub fn Explorer.new(table: Table, start: Layout, offered: [Int], budget: Cost) -
   }
 
   if not runs_all {
-    // The first shortlist has every test that the budget would give a trial on two rows.
+    // The first shortlist has every test that would get a trial, new or not.
     allowance = explorer.allowance(F64(budget), rows.size)
     guesses = offered
-      .filter(test => not explorer.has_shortlists() or 2.0 * F64(table.costs[test]) <= allowance)
+      .filter(test => not explorer.has_shortlists() or gets_trial(table, test, allowance))
       .map(test => Guess { test })
     explorer.add(Group { members: start, mean_cost: mean_cost(table, start), guesses })
   }
@@ -165,7 +165,7 @@ fn Explorer.allowance(self, share: F64, size: Size) -> F64 {
 fn Explorer.start_race(edit self, table: Table, take group: Group, allowance: F64) {
   var rows = group.members.map(member => member.row)
   rows.sort_by_int(row => @ranks[row])
-  if @has_shortlists() { @fill_shortlist(table, edit group, rows) }
+  if @has_shortlists() { @fill_shortlist(table, edit group, rows, allowance) }
 
   var runners = List<Runner>()
   for at, prior in group.guesses {
@@ -183,11 +183,22 @@ fn Explorer.start_race(edit self, table: Table, take group: Group, allowance: F6
 
 fn Explorer.has_shortlists(self) -> Bool { @offered.size > max_runners }
 
-// Fills the gaps in a group's shortlist with the new tests that are next in line. Then it adds the
-// best of those that the first of the group's shuffled rows have begun to take.
-fn Explorer.fill_shortlist(self, table: Table, edit group: Group, rows: [Int]) {
+// Whether a test would be tried on two rows, which is the least that tells anything.
+fn gets_trial(table: Table, test: Int, allowance: F64) -> Bool {
+  2.0 * F64(table.costs[test]) <= allowance
+}
+
+// Adds each new test that would get a trial to a group's shortlist, since the runs outweigh the
+// work, and fills any gaps with those that are next in line. Then it adds the best of the tests
+// that the first of the group's shuffled rows have begun to take.
+fn Explorer.fill_shortlist(self, table: Table, edit group: Group, rows: [Int], allowance: F64) {
   var guesses = Map.of(group.guesses, guess => (guess.test, guess))
-  for _ in 0..min(shortlist_size - group.guesses.size, @new_tests.size) {
+  for test in @new_tests {
+    if not gets_trial(table, test, allowance) or F64(table.costs[test]) >= group.mean_cost { break }
+    _ = guesses.get_or_insert(test, Guess { test })
+  }
+
+  for _ in 0..min(shortlist_size - guesses.size, @new_tests.size) {
     test = @new_tests[group.drawn % @new_tests.size]
     _ = guesses.get_or_insert(test, Guess { test })
     group.drawn += 1

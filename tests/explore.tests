@@ -208,3 +208,20 @@ test "the one run that a cheap test lacks is found among a thousand others" {
   offered = List.filled_by(1000, at => Question.equals(100 + at)) + bits
   expect map.explore(test => priced(test, 1, 1), ask, offered, 1) == report(1, 1, 32 * 30, 32 * 5)
 }
+
+// The mark -1 stands for a dear test that names the key.
+fn is_at_least(key: Int, mark: Int) -> Int {
+  if mark < 0 { key } else { Int(key >= mark) }
+}
+
+test "a generous budget finds the tests that only matter to a few entries" {
+  var map = QuestionMap<Int, (), Int, Int>.new()
+  for key in List.filled_by(64, at => at + at / 32 * 2000) {
+    _ = map.find_or_insert(key, (), is_at_least, (_, _) => :separated_by(-1))
+  }
+
+  // Most marks lie in the gap between the two halves, and only one between any other neighbors.
+  marks = List.filled_by(2064, mark => mark)
+  done = map.explore(mark => if mark < 0 { 300 } else { 1 }, is_at_least, marks, 1_000_000_000)
+  expect done.cost_before == 64 * 300 and done.cost_after == 64 * 6
+}
