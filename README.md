@@ -46,7 +46,7 @@ It prints `They differ at 50.` and `That's lenient again.` demo/main.stet goes o
 
 ## Calls
 
-A `QuestionMap<K, V, Test, Outcome>` can own any keys and values. Tests and outcomes are data that can be hashed and copied. `run(key, test)` and `judge(item, stored_key)` may wait, use ports and fail, and their failures reach you. **The same key and test must always give the same outcome.** So `run` has to fail if its wait times out or is canceled, since whatever it returns counts as the key's outcome. If `run` and `judge` both change one thing, such as a test rig, put it behind a port, since two closures in a call can't edit the same variable.
+A `QuestionMap<K, V, Test, Outcome>` can own any keys and values. Tests and outcomes are data that can be hashed and copied, so **if yours are large, read [Large tests](#large-tests).** `run(key, test)` and `judge(item, stored_key)` may wait, use ports and fail, and their failures reach you. **The same key and test must always give the same outcome.** So `run` has to fail if its wait times out or is canceled, since whatever it returns counts as the key's outcome. If `run` and `judge` both change one thing, such as a test rig, put it behind a port, since two closures in a call can't edit the same variable.
 
 **Use an id only with the map that gave it out.** Another map takes it for one of its own, and would read or remove an unrelated entry.
 
@@ -69,6 +69,47 @@ A `QuestionMap<K, V, Test, Outcome>` can own any keys and values. Tests and outc
 `reorganize` runs no tests. It can only ask a test where every entry below has taken it, so `survey` the tests that you'd like it to consider, or let `explore` choose. At any size, it leaves no question that costs something if the later tests on its entries' paths could tell them apart. It finds the cheapest tree for up to twelve entries. Beyond that it's a heuristic, **with no bound on how far over the cheapest it can be.** It found the cheapest for seven in ten random maps of up to 50 entries. For 20,000 of up to 24 entries, with removals and partly recorded tests, it found the cheapest 96% of the time, was more than 10% over 22 times, and was 20% over at worst. It can do far worse where only some entries have taken a test: in one map of 100, a single entry that missed a cheap test leaves the total at 25 times the cheapest, until that test is surveyed or explored.
 
 A lookup runs one test for each level of the tree, and the tree is only as balanced as your tests are. Each entry keeps an outcome for every level above it, so tests that each pick out one entry take quadratic memory. With 100,000 entries, inserting one took about 2 µs apart from its tests, and reorganizing around 32 surveyed tests took 20 s (bench/main.stet). **`reorganize` is slow on a deep tree with many recorded tests,** since each of its passes tries every test on every entry at every level. Where each test picks out one entry and all are surveyed, it took 25 s for 500 entries, and 7 minutes for 1,000.
+
+## Large tests
+
+**Every recorded outcome holds its own copy of its test,** and `reorganize`, `explore` and `forget` can copy them all again. So 14 plain texts of 50 KB take 6.6 GB in a map of 5,000 entries. Wrap a large test in a `Frozen`, whose copies share one value:
+
+```stet
+import lab/questionmap { QuestionMap }
+
+type Document = Frozen<Text>
+
+// A key is a number, and a document's first letter says which of its bits to read.
+fn run(key: Int, document: Document) -> Int { (key >> (document.value[0] - 'a')) & 1 }
+
+fn main() {
+  // Freeze each document once, and hand out copies of that.
+  documents = "abcdefghijklmn".char_list().map(letter => Frozen.of("{letter}".repeat(50_000)))
+
+  var map = QuestionMap<Int, (), Document, Int>.new()
+  for key in 0..5000 {
+    _ = map.find_or_insert(key, (), run, (item, stored) => {
+      document = documents.first_where(each => run(item, each) != run(stored, each))
+      :separated_by(document else return :same)
+    })
+  }
+
+  has_changed = map.reorganize(_ => 1)
+  total = map.total_cost(_ => 1)
+  var found = 0
+  for key, id in map.ids() {
+    if map.find(key, run, (a, b) => a == b) == id { found += 1 }
+  }
+
+  Console.print("Reorganized: {has_changed}. The total is {total}, and {found} keys are found.")
+}
+```
+
+It prints `Reorganized: false. The total is 61808, and 5000 keys are found.`, and peaks at about 12 MB.
+
+- **Don't call `Frozen.of` in the judge.** Each call makes another copy of the document, which the map then keeps.
+- A frozen test is still hashed in full each time that it's looked up, so this example takes 2.5 s. If that matters, keep the documents in a list of your own, and use their positions as the tests.
+- Large outcomes are copied too. Have `run` return a `Frozen`, or something short that tells the same, such as a digest.
 
 ## Exploring
 

@@ -7,6 +7,8 @@
 // Tests and outcomes are the caller's own data. A call that may need an outcome takes a closure,
 // `run`, which tries a test on a key. It may wait, use ports and fail, but the same key and test
 // must always give the same outcome.
+//
+// Every recorded outcome holds its own copy of its test, so wrap a large test in a `Frozen`.
 
 pub module
 
