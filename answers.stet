@@ -37,7 +37,12 @@ pub fn Answers.tests(self) -> List<Test> {
   claim every test: Test { result.has(test) == @outcomes.has(test) }
 
   if @gaps.is_empty() { return @outcomes.keys() }
-  @positions().map(at => @outcomes.key_at(at))
+  positions = @positions()
+  prove every test: Test {
+    if @outcomes.position(test) is some(at) { positions.has(at) }
+  }
+
+  positions.map(at => @outcomes.key_at(at))
 }
 
 // Returns the outcomes, in the order their tests were taken.
@@ -47,12 +52,31 @@ pub fn Answers.in_order(self) -> Map<Test, Outcome> {
   if @gaps.is_empty() { return @outcomes }
   var ordered = Map<Test, Outcome>()
   ordered.reserve(@outcomes.size)
-  for at in @positions() { ordered[@outcomes.key_at(at)] = @outcomes.value_at(at) }
+  positions = @positions()
+  for done, at in positions {
+    invariant every test: Test {
+      ordered.get(test)
+        == if @outcomes.position(test) is some(each) and positions[..done].has(each) {
+          @outcomes.get(test)
+        } else {
+          none
+        }
+    }
+
+    ordered[@outcomes.key_at(at)] = @outcomes.value_at(at)
+  }
+
+  prove every test: Test {
+    if @outcomes.position(test) is some(at) { positions.has(at) }
+  }
+
   ordered
 }
 
 // Lists the positions in `outcomes`, in the order their tests were taken.
 pub fn Answers.positions(self) -> List<Int> {
+  claim every at: Int { result.has(at) == (0 <= at < @outcomes.size) }
+
   // Each outcome's turn counts those that came before it, dropped or not.
   var turns = List<Int>()
   for dropped, gap in @gaps {

@@ -412,6 +412,8 @@ pub fn QuestionMap.forget(edit self, test: Test) -> ignorable Int fails StillNee
 
   if @tree.asks(test) { @tree = @tree.regrown(plan_without(@tree, test)) }
   proof same_members_sorted(@ids(), (old self).ids(), (a, b) => a < b)
+
+  // allow(slow-guard): it's what checks the planner's stand-ins, and takes no longer than `asks` did.
   @tree.forget(test)
 }
 

@@ -88,6 +88,8 @@ pub type Tree<Test: Key + Copy + Owned, Outcome: Key + Copy + Owned> {
   claim every id: Id {
     every number in @nodes.route_of(id) { number < @next_question }
   }
+  // An index is never out of date.
+  claim if @finder is :index(index) { @nodes.is_indexed_by(index) }
 
 // The one entry that some answers don't rule out, if there is one, and those answers.
 pub data Walk<Test: Key + Copy + Owned, Outcome: Key + Copy + Owned> {
@@ -349,6 +351,7 @@ fn Tree.separates(self, test: Test, id: Id, outcomes: Map<Test, Outcome>) -> Boo
 // Puts a new question in a rival's place, with the rival and the new leaf below it.
 fn Tree.add_beside(edit self, rival: Id, test: Test, id: Id, take leaf: Leaf<Test, Outcome>) {
   proved require not @has(id) and @nodes.at(leaf.place) == :leaf(rival)
+  proved require @finder is :scans(_)
   proved require @nodes.leads_to(leaf.answers.outcomes, leaf.route, leaf.place)
   require @separates(test, rival, leaf.answers.outcomes)
   claim never panics except [count_up]
@@ -481,13 +484,48 @@ pub fn Tree.forget(edit self, test: Test) -> Int {
     }
   }
 
-  if @finder is :scans(count) {
-    @finder = if count < @nodes.outcomes_per_leaf() { :scans(count + 1) } else { :index(@index()) }
-  }
-
-  takers = match edit @finder {
+  var finder = @next_finder()
+  takers = match edit finder {
     :scans(_) => @ids().filter(id => @outcome(id, test) is not none)
     :index(index) => index.takers.swap_remove(test) else []
+  }
+
+  prove takers == @nodes.takers_among(@ids(), test)
+  @drop_outcomes(takers, test)
+  proof takers_survive_forgetting(old @nodes, @nodes, @ids(), test)
+  @finder = finder
+  takers.size
+}
+
+// Takes the finder out for one more call of `forget`.
+fn Tree.next_finder(edit self) -> Finder<Test> {
+  claim if result is :index(index) { @nodes.is_indexed_by(index) }
+  claim identical(self, Tree { ..old self, finder: :scans(0) })
+
+  match take replace(edit @finder, :scans(0)) {
+    :scans(count) => if count < @nodes.outcomes_per_leaf() {
+      :scans(count + 1)
+    } else {
+      :index(@index())
+    }
+    :index(index) => :index(index)
+  }
+}
+
+fn Tree.drop_outcomes(edit self, takers: [Id], test: Test) {
+  proved require @finder is :scans(_) and every id in takers { @has(id) }
+  proved require every number: Int { @nodes.test_of(number) != test }
+  claim @ids() == (old self).ids()
+  claim every number: Int { @nodes.test_of(number) == (old @nodes).test_of(number) }
+  claim every id: Id {
+    @has(id) == (old self).has(id) and @path_of(id) == (old self).path_of(id)
+  }
+
+  claim every id: Id {
+    every each: Test {
+      @outcome(id, each)
+        == if each == test and takers.has(id) { none } else { (old self).outcome(id, each) }
+    }
   }
 
   for done, id in takers {
@@ -508,17 +546,34 @@ pub fn Tree.forget(edit self, test: Test) -> Int {
     @nodes.leaves[id].answers.forget(test)
     proof routes_survive_forgetting(before, @nodes, test)
   }
-
-  takers.size
 }
 
 fn Tree.index(self) -> Index<Test> {
+  claim @nodes.is_indexed_by(result)
+
   var takers = Map<Test, List<Id>>()
-  for id in @ids() {
-    for test, _ in @answers(id).outcomes { takers.get_or_insert(test, []).push(id) }
+  ids = @ids()
+  for done, id in ids {
+    invariant every test: Test {
+      listed(takers, test) == @nodes.takers_among(ids[..done], test)
+    }
+
+    add_taker(edit takers, id, @answers(id).outcomes)
   }
 
   Index { takers, asked: Set.of(@nodes.questions.map((_, question) => question.test)) }
+}
+
+fn add_taker<Test: Key + Copy + Owned, Outcome: Key + Copy + Owned>(
+  edit takers: Map<Test, List<Id>>,
+  id: Id,
+  outcomes: Map<Test, Outcome>,
+) {
+  claim every test: Test {
+    listed(takers, test) == listed(old takers, test) + if outcomes.has(test) { [id] } else { [] }
+  }
+
+  for test, _ in outcomes { takers.get_or_insert(test, []).push(id) }
 }
 
 // Grows a second tree from the same entries and outcomes, by the given additions.
@@ -698,6 +753,21 @@ pub spec fn has_just<Test: Key + Copy + Owned, Outcome: Key + Copy + Owned>(
   tests: [Test],
 ) -> Bool {
   outcomes.size == tests.size and every test: Test { outcomes.has(test) == tests.has(test) }
+}
+
+spec fn Nodes.is_indexed_by(self, index: Index<Test>) -> Bool {
+  every test: Test {
+    listed(index.takers, test) == @takers_among(@leaves.keys().sorted(), test)
+      and index.asked.has(test) == any number: Int { @test_of(number) == test }
+  }
+}
+
+spec fn Nodes.takers_among(self, ids: [Id], test: Test) -> [Id] {
+  ids.filter(id => @outcome(id, test) is not none)
+}
+
+spec fn listed<Test: Key + Copy + Owned>(takers: Map<Test, List<Id>>, test: Test) -> [Id] {
+  if takers.get(test) is some(ids) { ids } else { [] }
 }
 
 spec fn Nodes.place_of(self, node: Node) -> Place<Outcome>? {

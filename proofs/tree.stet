@@ -256,3 +256,21 @@ proof fn routes_survive_forgetting<Test: Key + Copy + Owned, Outcome: Key + Copy
 
   claim after.all_keep_to_routes()
 }
+
+proof fn takers_survive_forgetting<Test: Key + Copy + Owned, Outcome: Key + Copy + Owned>(
+  before: Nodes<Test, Outcome>,
+  after: Nodes<Test, Outcome>,
+  ids: [Id],
+  test: Test,
+) {
+  require every id: Id {
+    every each: Test {
+      after.outcome(id, each) == if each == test { none } else { before.outcome(id, each) }
+    }
+  }
+
+  claim after.takers_among(ids, test) == []
+  claim every each: Test {
+    each == test or after.takers_among(ids, each) == before.takers_among(ids, each)
+  }
+}
