@@ -34,6 +34,7 @@ None.
 - Exploring runs an offered test that costs nothing on every entry that lacks it, unless the total is already zero.
 - With up to twelve entries, and a budget that covers every missing outcome that it may run, exploring runs them all.
 - With 10,000 entries and 32 offered tests, exploring's own work takes under half a minute, whatever the budget, unless the map is slow to reorganize.
+- Offering thousands of tests doesn't multiply exploring's own work, which grows with the map and the runs that it makes.
 - `tests` lists the oldest entry's tests first, in the order it took them.
 - Forgetting the tests that the tree doesn't ask, one after another, takes time that grows about as the number of dropped outcomes does.
 - Of the tests that could stand in for a forgotten one, the map picks the one that tells it most, whatever it costs. So the total may rise, and rule 6 doesn't apply.

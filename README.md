@@ -135,6 +135,8 @@ It prints `758 runs took the total from 5150 to 712.` Surveying those tests woul
 - It needn't spend the whole budget, and a test that costs nothing fits any. Every outcome is kept, even if no cheaper tree turns up.
 - The tree changes only if the total falls, and never ends dearer than `reorganize` alone would have left it.
 - If a run fails, the failure reaches you. The outcomes before it are kept, and every path is as it was.
+- In a deep tree it weighs its tests at only some levels, so `reorganize` may still gain a little afterward.
+- If you offer more than 256 tests, and the budget is too small to try them all, it weighs only a shortlist in each part of the tree. That has the cheapest tests that are new to the map, and those that the entries there have begun to take.
 - The same calls always make the same runs.
 
 With up to twelve entries, and a budget that covers every missing outcome that it may run, it finds the cheapest tree over the recorded and offered tests. Otherwise it judges each test by a sample of the entries, so **its runs aren't always the best ones,** and a budget can be spent with nothing gained. This is the total cost on drawn maps of 1,000 entries, with 32 offered tests that cost from 1 to 20 (bench/explore.stet):
@@ -142,11 +144,14 @@ With up to twelve entries, and a budget that covers every missing outcome that i
 | The map, as it was grown | Before | With a tenth of a survey's cost | With a third | After a survey | What the survey costs |
 |-|-:|-:|-:|-:|-:|
 | Balanced: each test is a coin toss | 106,982 | 48,853 | 42,654 | 40,999 | 248,018 |
-| Lopsided: most tests pick out few entries | 118,547 | 82,201 | 73,593 | 70,096 | 236,951 |
+| Lopsided: most tests pick out few entries | 118,547 | 82,201 | 73,610 | 70,096 | 236,951 |
 | Wide: one test, which costs 300, names every entry | 300,000 | 183,054 | 43,198 | 40,988 | 355,000 |
 | Chain: "is it the stored key?" for each entry | 5,226,843 | 52,819 | 41,270 | 38,411 | 355,000 |
 
-With 10,000 entries, its own work took under 2 s for the first three shapes. For the chain, which has 50 million recorded outcomes, it took about 20 s, and the program 5.5 GB. **It's never quicker than `reorganize`,** which it has to match. So it took 100 s for such a chain after 32 tests that each pick out one entry had been surveyed.
+With 10,000 entries, its own work took under 2 s for the first three shapes. For the chain, which has 50 million recorded outcomes, it took 10 to 20 s, and the program 5.5 GB. That holds too if the offered tests leave the chain deep (bench/deep.stet). The call above took 4 s on a shallow map of 100,000 graders, with all its listed tests on offer (bench/listed.stet). These uses are still slow:
+
+- **It's never quicker than `reorganize`,** which it has to match, and its own runs can make that slow. After it had run 32 tests that didn't pay on a chain of 10,000, reorganizing took 90 s, and so would exploring again. `forget` such tests first.
+- **A generous budget gets spent, and each run takes some 5 µs and is kept.** With their listed tests and a budget of a billion, 100,000 graders took 5 million runs and 37 s, and a chain of 10,000 took 2 million and 33 s. If the budget allows, it may run every new test on every entry.
 
 ## Forgetting
 
@@ -166,7 +171,11 @@ _ = marks.forget(99) catch questionmap.StillNeeded { groups } {
 
 It prints `2 entries need that test.`
 
-With 100,000 entries, forgetting took about 50 ms if the tree didn't ask the test, and 1 s if it did, since the tree is then grown again (bench/forget.stet). For a chain of 10,000 it took 0.4 s and 9 s. Like `reorganize`, it's slow if it has many stand-ins to choose from that each pick out one entry: replacing one test that named every entry took 6 s for 1,000 entries, and 50 s for 2,000.
+Forgetting the tests that the tree doesn't ask, one after another, takes time in step with the outcomes that are dropped (bench/unasked.stet). After tuning, it took 1 s for the 99,999 tests of 100,000 graders, 3 s for the 8 million outcomes of a chain of 4,000, and 16 s for the 50 million of a chain of 10,000. An entry's room for outcomes shrinks each time that a third of them have gone. The two tries at a test that 16,384 entries needed took 0.1 s (bench/two_tries.stet). These uses are still slow:
+
+- **Changing the map between calls.** The first calls after any other change look at every entry, which took 20 to 50 ms each for 100,000. So make your removals and records first, and then forget.
+- **Forgetting many tests that the tree asks.** Each such call, refused or not, lays the whole tree out again. That took about 1 s for 100,000 entries, and 7 s for a chain of 10,000 (bench/forget.stet). So `reorganize` first, and forget the tests that are then on no `path`.
+- **Many stand-ins that each pick out one entry,** as with `reorganize`. Replacing one test that named every entry took 6 s for 1,000 entries, and 50 s for 2,000. A refusal can take as long.
 
 ## What's proved
 
@@ -215,8 +224,9 @@ The lines marked † are proved only if `run` and `judge` have no effects, and e
 
 **Only tested,** mostly against a plain list and an exhaustive search (tests/):
 - How cheap a tree `reorganize` finds, and that it drops the questions that later ones make needless.
-- How cheap a tree `explore` finds, that it leaves no such question either, that it does no worse than `reorganize`, and that it makes the same runs each time. Scripts in test/ and slow/ time it.
-- That `forget` refuses only when no tree can do without the test, and names entries that need it. Also that it keeps the order of `tests`, and that stand-ins change only the paths that had the test.
+- How cheap a tree `explore` finds, that it leaves no such question either, that it does no worse than `reorganize`, and that it makes the same runs each time.
+- That `forget` refuses only when no tree can do without the test, that it names every group that needs it and no other entry, and that the second try succeeds. Also that it keeps the order of `tests`, and that stand-ins change only the paths that had the test.
+- How long `explore` and `forget` take, and the memory that the example of large tests needs. Scripts in test/ and slow/ measure those.
 - That `tests`, `forget`, `total_cost`, `reorganize` and `explore` don't panic.
 - That a lookup runs its tests in the order that `path` lists them, and that an insertion or a survey never runs a recorded test again on its entry.
 - The lines marked †, when `run` and `judge` wait on a port. Those tests also cut each wait short, lose and delay calls, and look items up from several tasks at once.
