@@ -181,6 +181,16 @@ test "a chain of graders is balanced for under a third of a survey's cost" {
   for mark, id in ids { expect map.find(mark, passes, (a, b) => a == b) == id }
 }
 
+test "README.md's example ends within 5% of 712" {
+  var map = QuestionMap<Int, (), Int, Bool>.new()
+  for mark in 0..=100 {
+    _ = map.find_or_insert(mark, (), passes, (a, b) => :separated_by(min(a, b)))
+  }
+
+  done = map.explore(_ => 1, passes, map.tests(), 1500)
+  expect done.cost_before == 5150 and done.cost_after <= 747
+}
+
 // So many tests are offered below that each group has only a shortlist of them.
 
 test "a budget that can try every test finds the few good ones among a thousand" {

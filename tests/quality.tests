@@ -141,6 +141,41 @@ test "exploring keeps to its budget, however large or small the numbers are" (se
   expect total <= before.total_cost(test => costs[test])
 }
 
+// The first tests each pick out one device, and make a chain. The others are biased coins.
+fn deep_map(edit rng: random.Rng, size: Int, coins: Int) -> Devices {
+  chances = List.filled_by(coins, _ => [0.0, 0.02, 0.02, 0.05, 0.3][rng.below(5)])
+  var map = Devices.new()
+  for number in 0..size {
+    device = List.filled_by(size, test => Int(test == number))
+      + chances.map(chance => Int(rng.chance(chance)))
+    _ = map.find_or_insert(device, (), answer, (_, stored) => {
+      :separated_by(stored.find(1) else panic("its own test picks it out"))
+    })
+  }
+
+  map
+}
+
+test "exploring keeps its rules on a deep tree, with few tests on offer or hundreds" (seed: u32) {
+  set_time_limit(120s)
+  var rng = random.new(seed)
+  size = 40 + rng.below(30)
+  coins = [4, 270][rng.below(2)]
+  before = deep_map(edit rng, size, coins)
+  lowest = [0, 1, 1, 5][rng.below(4)]
+  costs =
+    List.filled_by(size + coins, test => Cost(lowest + rng.below(if test < size { 2 } else { 60 })))
+  offered = List.filled_by(size + coins, test => test)
+  budget = rng.below(1 << rng.below(14))
+
+  var reorganized = copy before
+  _ = reorganized.reorganize(test => costs[test])
+  (total, runs) = explored(before, costs, offered, budget)
+  expect total <= reorganized.total_cost(test => costs[test])
+  expect runs.sum(run => costs[run.1]) <= budget and Set.of(runs).size == runs.size
+  expect explored(before, costs, offered + offered, budget) == (total, runs)
+}
+
 // Returns the total cost after exploring, and the runs that were made.
 fn explored(
   take map: Devices,
