@@ -4,7 +4,8 @@
 // drawn: it's the slowest that a reviewer found.
 import questionmap { Cost, Exploration }
 import random
-import ./numbers { Question, ask, timed }
+import ../fixtures/numbers { Question, ask }
+import ./timing { timed }
 
 // The chain's own tests cost 1.
 type Offer { costs: Map<Question, Cost>, budget: Cost }

@@ -2,7 +2,8 @@
 // step with the map's size and the runs that it makes, however many tests are offered. It exits
 // with 1 if a call takes half a minute, or much longer than those explain.
 import questionmap { Cost, Exploration }
-import ./numbers { Numbers, Question, ask, timed }
+import ../fixtures/numbers { Numbers, Question, ask }
+import ./timing { timed }
 
 // What choosing and learning from one run may take.
 const time_per_run = 10us
@@ -13,7 +14,7 @@ fn flat(_question: Question) -> Cost { 1 }
 fn varied(question: Question) -> Cost {
   match question {
     :equals(number) | :at_least(number) => Cost(2 + (number * 7919).floor_mod(19))
-    :bit(_) | :serial_number => 10
+    else => 10
   }
 }
 
@@ -37,14 +38,21 @@ fn is_quick(
 }
 
 fn main() -> u8 {
-  graders = numbers.graders(100_000)
+  graders = numbers.scattered_graders(100_000)
   if graders.total_cost(flat) != 1_979_596 { panic("the graders have the wrong total") }
   bits = numbers.low_bits(14)
   marks = List.filled_by(20_000, mark => Question.at_least(mark))
   results = [
     is_quick("100,000 graders", graders, flat, [], 1500, 1_900_000),
-    is_quick("a large budget", numbers.graders(10_000), flat, [], 1_000_000, 150_000),
-    is_quick("a few new tests", numbers.graders(10_000), varied, bits, 1_500_000, 1_000_000),
+    is_quick("a large budget", numbers.scattered_graders(10_000), flat, [], 1_000_000, 150_000),
+    is_quick(
+      "a few new tests",
+      numbers.scattered_graders(10_000),
+      varied,
+      bits,
+      1_500_000,
+      1_000_000,
+    ),
     is_quick("many new tests", numbers.bitwise(20_000), varied, marks, 20_000, 3_000_000),
     is_quick("a chain", numbers.chain(4000), varied, [], 1_000_000_000, 90_000_000),
     is_quick("a chain and bits", numbers.chain(4000), flat, bits, 100_000, 100_000),

@@ -1,7 +1,8 @@
 // Times following a refusal's advice. It exits with 1 if the two tries take 5 s. The argument is
 // the number of bits in a key, as in `14`.
 import questionmap { StillNeeded }
-import ./numbers { Position, ask, timed }
+import ../fixtures/numbers { Position, ask }
+import ./timing { timed }
 
 fn main() -> u8 {
   bits = Position.of(Env.args().first()?.to_int() else -1) else panic("give the number of bits")

@@ -3,7 +3,8 @@
 // calls. Recording those outcomes grows that way too, so it's the yardstick on any machine.
 import questionmap { Cost }
 import random
-import ./numbers { Numbers, Question, ask, timed }
+import ../fixtures/numbers { Numbers, Question, ask }
+import ./timing { timed }
 
 type Order = listed | reversed | shuffled
 
@@ -57,7 +58,12 @@ fn main() -> u8 {
   // A chain's entries have taken many tests each, and the graders' tests have few takers each.
   results = [
     is_quick("4,000 in a chain", () => numbers.chain(4000), numbers.low_bits(14), 8_001_999),
-    is_quick("40,000 graders", () => numbers.graders(40_000), numbers.low_bits(16), 1_026_489),
+    is_quick(
+      "40,000 graders",
+      () => numbers.scattered_graders(40_000),
+      numbers.low_bits(16),
+      1_026_489,
+    ),
   ]
 
   if results.all(is_ok => is_ok) { 0 } else { 1 }

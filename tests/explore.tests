@@ -1,50 +1,20 @@
-// Exploring, on maps whose answers are known. A key is a number.
-import questionmap { Cost, Exploration, Id, QuestionMap }
-
-type Question = equals(Int) | bit(Int) | which
-type Numbers = QuestionMap<Int, (), Question, Int>
+// Exploring, on maps whose answers are known.
+import questionmap { Cost, Exploration, QuestionMap }
+import ../fixtures/numbers { Numbers, Question, ask, chain, low_bits, wide }
 
 const low_bit = Question.bit(0)
 const high_bit = Question.bit(1)
 const both_bits: List<Question> = [low_bit, high_bit]
 
-fn ask(key: Int, question: Question) -> Int {
-  match question {
-    :equals(number) => Int(key == number)
-    :bit(at) => (key >> at) & 1
-    :which => key
-  }
-}
-
 fn priced(question: Question, equals: Cost = 10, bit: Cost = 1) -> Cost {
   match question {
     :equals(_) => equals
     :bit(_) => bit
-    :which => 30
+    else => 30
   }
 }
 
 fn cost(question: Question) -> Cost { priced(question) }
-
-// Inserts the keys in rising order. The judge supplies "is it the stored key?".
-fn fresh(size: Int = 4) -> Numbers {
-  var map = Numbers.new()
-  for key in 0..size {
-    _ = map.find_or_insert(key, (), ask, (_, stored) => :separated_by(:equals(stored)))
-  }
-
-  map
-}
-
-// The same, but the judge supplies "which key is it?".
-fn named(size: Int) -> Numbers {
-  var map = Numbers.new()
-  for key in 0..size {
-    _ = map.find_or_insert(key, (), ask, (_, _) => :separated_by(:which))
-  }
-
-  map
-}
 
 fn report(runs: Int, spent: Cost, cost_before: i128, cost_after: i128) -> Exploration {
   Exploration { runs, spent, cost_before, cost_after }
@@ -59,39 +29,39 @@ fn record_count(map: Numbers) -> Int {
 fn never_run(_key: Int, _question: Question) -> Int { panic("nothing should be run") }
 
 test "cheap tests replace dear ones, and a second call has nothing left to run" {
-  var map = fresh(), asked = List<Question>()
-  offered: List<Question> = [:which, low_bit, high_bit, low_bit]
+  var map = chain(4), asked = List<Question>()
+  offered: List<Question> = [:serial_number, low_bit, high_bit, low_bit]
   first = map.explore(cost, (key, question) => {
     asked.push(question)
     ask(key, question)
   }, offered, 1000)
 
-  expect first == report(8, 8, 90, 8) and asked.size == 8 and not asked.has(:which)
+  expect first == report(8, 8, 90, 8) and asked.size == 8 and not asked.has(:serial_number)
   expect map.explore(cost, never_run, offered, 1000) == report(0, 0, 8, 8)
   expect map.tests().size == 5
   expect Set.of(map.tests()) == Set.of(both_bits + [:equals(0), :equals(1), :equals(2)])
 }
 
 test "a test that only removed entries took isn't listed" {
-  var map = fresh()
+  var map = chain(4)
   for id in map.ids()[2..] { _ = map.remove(id) }
   expect map.tests() == [:equals(0), :equals(1)]
 }
 
 test "nothing is run without a budget, or without an offer" {
-  var map = fresh()
+  var map = chain(4)
   expect map.explore(cost, never_run, both_bits, 0) == report(0, 0, 90, 90)
   expect map.explore(cost, never_run, [], 1000) == report(0, 0, 90, 90)
-  expect paths(map) == paths(fresh())
+  expect paths(map) == paths(chain(4))
 }
 
 test "a test that costs nothing fits any budget" {
-  var map = fresh()
+  var map = chain(4)
   expect map.explore(test => priced(test, bit: 0), ask, both_bits, 0) == report(8, 0, 90, 0)
 }
 
 test "a map of no entries, or of one, has nothing to explore" {
-  var map = fresh(each(0, 1))
+  var map = chain(each(0, 1))
   bit = each(0, 1)
   expect map.explore(test => priced(test, bit: bit), never_run, both_bits, 1000)
     == report(0, 0, 0, 0)
@@ -100,20 +70,20 @@ test "a map of no entries, or of one, has nothing to explore" {
 data Unplugged {}
 
 test "a failure keeps the outcomes before it and every path, and the next call does the rest" {
-  var map = fresh(), runs = 0
+  var map = chain(4), runs = 0
   expect map.explore(cost, (key, question) => {
     runs += 1
     if runs == 3 { fail Unplugged {} }
     ask(key, question)
   }, both_bits, 8) fails Unplugged {}
 
-  expect runs == 3 and record_count(map) == record_count(fresh()) + 2
-  expect paths(map) == paths(fresh())
+  expect runs == 3 and record_count(map) == record_count(chain(4)) + 2
+  expect paths(map) == paths(chain(4))
   expect map.explore(cost, ask, both_bits, 6) == report(6, 6, 90, 8)
 }
 
 test "the largest costs and budget don't overflow" {
-  var map = fresh()
+  var map = chain(4)
   largest = Int.max_value()
   done = map.explore(test => priced(test, largest, 1 << 62), ask, both_bits, largest)
   expect done.runs <= 1 and done.spent == done.runs * (1 << 62)
@@ -121,59 +91,67 @@ test "the largest costs and budget don't overflow" {
 }
 
 test "it reorganizes even if it runs nothing, around tests that weren't offered" {
-  var map = fresh()
+  var map = chain(4)
   for bit in both_bits { map.survey(bit, ask) }
   expect map.explore(cost, never_run, [], 0) == report(0, 0, 90, 8)
 }
 
 test "a failure leaves the paths as they were, even if reorganizing alone would have gained" {
-  var map = fresh()
+  var map = chain(4)
   for bit in both_bits { map.survey(bit, ask) }
   expect map.explore(cost, (_, _) => fail Unplugged {}, [:bit(2)], 4) fails Unplugged {}
-  expect paths(map) == paths(fresh())
+  expect paths(map) == paths(chain(4))
 }
 
 test "outcomes are kept, and so is the tree, if no cheaper one turns up" {
-  var map = fresh()
+  var map = chain(4)
   expect map.explore(cost, ask, [:bit(2)], 4) == report(4, 4, 90, 90)
-  expect map.ids().all(id => map.outcome(id, :bit(2)) == 0) and paths(map) == paths(fresh())
+  expect map.ids().all(id => map.outcome(id, :bit(2)) == 0) and paths(map) == paths(chain(4))
 }
 
 // The maps below are too large for every outcome to be run, so the choice is the heuristic's.
 
 test "a few bits are found among 200 cheaper tests that each pick out one entry" {
-  var map = fresh(200)
+  var map = chain(200)
   var offered = List.filled_by(200, key => Question.equals(key))
-  offered.append(List.filled_by(8, at => Question.bit(at)))
+  offered.append(low_bits(8))
   if each(false, true) { offered.reverse() }
   done = map.explore(test => priced(test, 1, 2), ask, offered, 6000)
   expect done.cost_before == 20_099 and done.cost_after <= 3000 and done.spent <= 6000
 }
 
 test "a dear test is worth running if the tree is dearer still" {
-  var map = fresh(200)
-  bits = List.filled_by(8, at => Question.bit(at))
+  var map = chain(200)
+  bits = low_bits(8)
 
   // Surveying them all costs 32,000, and gives 13,096. This is within 5% of that.
   expect map.explore(test => priced(test, 1, 20), ask, bits, 12_000).cost_after <= 13_750
 }
 
 test "a budget that can't replace a dear test for every entry replaces it for some" {
-  var map = named(256)
+  var map = wide(256)
 
   // Seven bits for each entry would save nothing.
-  done = map.explore(cost, ask, List.filled_by(8, at => Question.bit(at)), 256 * 5)
+  done = map.explore(cost, ask, low_bits(8), 256 * 5)
   expect done.cost_before == 256 * 30 and done.cost_after <= 256 * 20
 }
 
+// A grader is its pass mark, and a test is a score.
 fn passes(mark: Int, score: Int) -> Bool { score >= mark }
 
-test "a chain of graders is balanced for under a third of a survey's cost" {
+// Inserts the marks in rising order. The judge supplies the lowest score at which two differ.
+fn graders(size: Int) -> QuestionMap<Int, (), Int, Bool> {
   var map = QuestionMap<Int, (), Int, Bool>.new()
-  ids = List.filled_by(101, mark => {
-    map.find_or_insert(mark, (), passes, (a, b) => :separated_by(min(a, b))).id()
-  })
+  for mark in 0..size {
+    _ = map.find_or_insert(mark, (), passes, (a, b) => :separated_by(min(a, b)))
+  }
 
+  map
+}
+
+test "a chain of graders is balanced for under a third of a survey's cost" {
+  var map = graders(101)
+  ids = map.ids()
   var scores = List.filled_by(101, score => score)
   if each(false, true) { scores.reverse() }
   done = map.explore(_ => 1, passes, scores, 1500)
@@ -182,11 +160,7 @@ test "a chain of graders is balanced for under a third of a survey's cost" {
 }
 
 test "README.md's example ends within 5% of 712" {
-  var map = QuestionMap<Int, (), Int, Bool>.new()
-  for mark in 0..=100 {
-    _ = map.find_or_insert(mark, (), passes, (a, b) => :separated_by(min(a, b)))
-  }
-
+  var map = graders(101)
   done = map.explore(_ => 1, passes, map.tests(), 1500)
   expect done.cost_before == 5150 and done.cost_after <= 747
 }
@@ -194,7 +168,7 @@ test "README.md's example ends within 5% of 712" {
 // So many tests are offered below that each group has only a shortlist of them.
 
 test "a budget that can try every test finds the few good ones among a thousand" {
-  var map = named(16), offered = List.filled_by(1000, at => Question.equals(100 + at))
+  var map = wide(16), offered = List.filled_by(1000, at => Question.equals(100 + at))
   at = each(0, 500, 1000)
   for bit in 0..4 { offered.insert(at, :bit(bit)) }
   done = map.explore(test => priced(test, 1, 1), ask, offered, 1_000_000)
@@ -202,15 +176,15 @@ test "a budget that can try every test finds the few good ones among a thousand"
 }
 
 test "a small budget goes to new tests before the listed ones" {
-  var map = fresh(400)
-  offered = map.tests() + List.filled_by(9, at => Question.bit(at))
+  var map = chain(400)
+  offered = map.tests() + low_bits(9)
   done = map.explore(_ => 1, ask, offered, 5000)
   expect done.cost_before == 80_199 and done.cost_after <= 4000 and done.spent <= 5000
 }
 
 test "the one run that a cheap test lacks is found among a thousand others" {
-  var map = named(32)
-  bits = List.filled_by(5, at => Question.bit(at))
+  var map = wide(32)
+  bits = low_bits(5)
   for bit in bits {
     for id in map.ids()[Int(bit == low_bit)..] { map.record(id, bit, ask) }
   }
@@ -219,19 +193,12 @@ test "the one run that a cheap test lacks is found among a thousand others" {
   expect map.explore(test => priced(test, 1, 1), ask, offered, 1) == report(1, 1, 32 * 30, 32 * 5)
 }
 
-// The mark -1 stands for a dear test that names the key.
-fn is_at_least(key: Int, mark: Int) -> Int {
-  if mark < 0 { key } else { Int(key >= mark) }
-}
-
 test "a generous budget finds the tests that only matter to a few entries" {
-  var map = QuestionMap<Int, (), Int, Int>.new()
-  for key in List.filled_by(64, at => at + at / 32 * 2000) {
-    _ = map.find_or_insert(key, (), is_at_least, (_, _) => :separated_by(-1))
-  }
+  var map = numbers.grow(List.filled_by(64, at => at + at / 32 * 2000), numbers.serial_number)
 
   // Most marks lie in the gap between the two halves, and only one between any other neighbors.
-  marks = List.filled_by(2064, mark => mark)
-  done = map.explore(mark => if mark < 0 { 300 } else { 1 }, is_at_least, marks, 1_000_000_000)
+  marks = List.filled_by(2064, mark => Question.at_least(mark))
+  done =
+    map.explore(test => if test == :serial_number { 300 } else { 1 }, ask, marks, 1_000_000_000)
   expect done.cost_before == 64 * 300 and done.cost_after == 64 * 6
 }

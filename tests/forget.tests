@@ -1,21 +1,11 @@
-// Forgetting, on maps whose answers are known. A key is a number, and its value is 100 more.
-import questionmap { Cost, Exploration, Id, Insertion, QuestionMap, StillNeeded }
-
-type Question = equals(Int) | bit(Int) | is_negative
-type Numbers = QuestionMap<Int, Int, Question, Bool>
+// Forgetting, on maps whose answers are known.
+import questionmap { Cost, Exploration, Id, QuestionMap, StillNeeded }
+import ../fixtures/numbers { Numbers, Question, ask, chain, is_stored_key }
 
 const low_bit = Question.bit(0)
 const high_bit = Question.bit(1)
 
-fn ask(key: Int, question: Question) -> Bool {
-  match question {
-    :equals(number) => key == number
-    :bit(at) => ((key >> at) & 1) == 1
-    :is_negative => key < 0
-  }
-}
-
-fn logged(edit runs: List<(Int, Question)>, key: Int, question: Question) -> Bool {
+fn logged(edit runs: List<(Int, Question)>, key: Int, question: Question) -> Int {
   runs.push((key, question))
   ask(key, question)
 }
@@ -24,19 +14,8 @@ fn cost(question: Question) -> Cost {
   if question is :equals(_) { 10 } else { 1 }
 }
 
-// The judge supplies "is it the stored key?".
-fn insert(edit map: Numbers, key: Int, run: fn(Int, Question) -> Bool) -> Insertion {
-  map.find_or_insert(key, key + 100, run, (_, stored) => :separated_by(:equals(stored)))
-}
-
-fn fresh(size: Int = 4) -> Numbers {
-  var map = Numbers.new()
-  for key in 0..size { _ = insert(edit map, key, ask) }
-  map
-}
-
 fn tuned() -> Numbers {
-  var map = fresh()
+  var map = chain(4)
   for bit in [low_bit, high_bit] { map.survey(bit, ask) }
   expect map.reorganize(cost) and map.total_cost(cost) == 8
   expect map.tests() == [:equals(0), low_bit, high_bit, :equals(1), :equals(2)]
@@ -44,16 +23,13 @@ fn tuned() -> Numbers {
 }
 
 // The listed tests, and each entry's path and outcomes.
-fn snapshot(map: Numbers) -> (List<Question>, List<(Id, List<Question>?, List<Bool?>)>) {
+fn snapshot(map: Numbers) -> (List<Question>, List<(Id, List<Question>?, List<Int?>)>) {
   tests = map.tests()
   (tests, map.ids().map(id => (id, map.path(id), tests.map(test => copy map.outcome(id, test)))))
 }
 
 fn expect_keys_are_found(map: Numbers, size: Int = 4) {
-  expect map.size() == size
-  for key, id in map.ids() {
-    expect map.find(key, ask, (a, b) => a == b) == id and map.get(id) == key + 100
-  }
+  expect numbers.finds_just(map, numbers.rising_keys(size))
 }
 
 test "a forgotten test has no outcomes, and the others are listed in the same order" {
@@ -87,14 +63,14 @@ test "a forgotten test is run afresh when it's recorded or surveyed" {
   map.survey(:equals(0), (key, test) => logged(edit runs, key, test))
   expect runs == []
   map.forget(:equals(0))
-  expect map.record(map.ids()[2], :equals(0), (key, test) => logged(edit runs, key, test)) == false
+  expect map.record(map.ids()[2], :equals(0), (key, test) => logged(edit runs, key, test)) == 0
   expect runs == [(2, :equals(0))]
   map.survey(:equals(0), (key, test) => logged(edit runs, key, test))
   expect runs.map(run => run.0) == [2, 0, 1, 3]
 }
 
 test "a forgotten test is run afresh when it's offered" {
-  var map = fresh()
+  var map = chain(4)
   report = Exploration { runs: 4, spent: 4, cost_before: 90, cost_after: 90 }
   expect map.explore(cost, ask, [:is_negative], 4) == report
   expect map.forget(:is_negative) == 4
@@ -103,24 +79,26 @@ test "a forgotten test is run afresh when it's offered" {
 }
 
 test "a forgotten test is run afresh when the judge supplies it" {
-  var map = fresh(2), runs = List<(Int, Question)>()
+  var map = chain(2), runs = List<(Int, Question)>()
   _ = map.remove(map.ids()[1])
   expect map.forget(:equals(0)) == 1 and map.tests() == []
   expect_keys_are_found(map, 1)
-  expect insert(edit map, 1, (key, test) => logged(edit runs, key, test)) is :added(_)
+  insertion =
+    numbers.insert(edit map, 1, (key, test) => logged(edit runs, key, test), is_stored_key)
+  expect insertion is :added(_)
   expect runs.sorted_by(run => run.0) == [(0, :equals(0)), (1, :equals(0))]
 }
 
 test "the only test that separates two entries isn't forgotten" {
-  var map = fresh()
+  var map = chain(4)
   key = each(0..3)
   expect map.forget(:equals(key)) fails StillNeeded { groups } and groups == [copy map.ids()[key..]]
-  expect snapshot(map) == snapshot(fresh())
+  expect snapshot(map) == snapshot(chain(4))
   expect_keys_are_found(map)
 }
 
 test "a refused test can be forgotten once the named entries have taken another, or are gone" {
-  var map = fresh()
+  var map = chain(4)
   ids = map.ids()
   expect map.forget(:equals(2)) fails StillNeeded { groups } and groups == [copy ids[2..]]
   if each(false, true) {
@@ -145,7 +123,7 @@ test "other recorded tests stand in for one that the tree asks, even if they cos
 }
 
 test "the stand-in is the test that tells most" {
-  var map = fresh()
+  var map = chain(4)
   for test in [:equals(1), :equals(2), low_bit] { map.survey(test, ask) }
   expect map.forget(:equals(0)) == 4
   expect map.ids().all(id => map.path(id)?.first() == low_bit)
@@ -154,26 +132,26 @@ test "the stand-in is the test that tells most" {
 test "a test is still needed if each pair differs in another, but none was taken by them all" {
   var map = QuestionMap<Int, (), Text, Int>.new()
   ids = [0, 1, 2].map(key => {
-    map.find_or_insert(key, (), (each, _) => each, (_, _) => :separated_by("which")).id()
+    map.find_or_insert(key, (), (each, _) => each, (_, _) => :separated_by("serial number")).id()
   })
 
   for (a, b) in [(0, 1), (1, 2), (0, 2)] {
     for key in [a, b] { map.record(ids[key], "{a} or {b}", (each, _) => each) }
   }
 
-  expect map.forget("which") fails StillNeeded { groups } and groups == [ids]
+  expect map.forget("serial number") fails StillNeeded { groups } and groups == [ids]
   map.survey("0 or 1", (each, _) => each)
-  expect map.forget("which") == 3 and map.separator(ids[1], ids[2]) == "0 or 1"
+  expect map.forget("serial number") == 3 and map.separator(ids[1], ids[2]) == "0 or 1"
 }
 
 // In the test below, a test is a limit, and its outcome is the key, capped at that limit. The judge
-// supplies one that's high enough to name every key.
-const naming = 100
+// supplies one that's so high that its outcome is the key itself.
+const serial_number = 100
 
 fn capped(key: Int, limit: Int) -> Int { min(key, limit) }
 
-fn insert_named(edit map: QuestionMap<Int, (), Int, Int>, key: Int) -> Id {
-  map.find_or_insert(key, (), capped, (_, _) => :separated_by(naming)).id()
+fn insert_by_serial_number(edit map: QuestionMap<Int, (), Int, Int>, key: Int) -> Id {
+  map.find_or_insert(key, (), capped, (_, _) => :separated_by(serial_number)).id()
 }
 
 type Position = Int where 0 <= it < 4
@@ -185,7 +163,10 @@ test "each entry's other tests keep their order, however recording and forgettin
   steps: List<Step>,
 ) {
   var map = QuestionMap<Int, (), Int, Int>.new(), taken = Map<Id, List<Int>>()
-  for key in 0..4 { taken[insert_named(edit map, key)] = [naming] }
+  for key in 0..4 {
+    taken[insert_by_serial_number(edit map, key)] = [serial_number]
+  }
+
   for step in List.filled_by(20, limit => Step.survey(Limit(limit))) + steps {
     ids = map.ids()
     match step {
@@ -203,7 +184,7 @@ test "each entry's other tests keep their order, however recording and forgettin
       }
       :reinsert(at) => {
         (key, _) = map.remove(ids[at]) else panic("the id was just listed")
-        taken[insert_named(edit map, key)] = [naming]
+        taken[insert_by_serial_number(edit map, key)] = [serial_number]
       }
     }
 

@@ -1,38 +1,14 @@
-// What a refusal to forget names. A key is a number.
+// What a refusal to forget names.
 import questionmap { Id, QuestionMap, StillNeeded }
 import random
-
-type Question = bit(Int) | serial_number
-type Numbers = QuestionMap<Int, (), Question, Int>
-
-fn ask(key: Int, question: Question) -> Int {
-  match question {
-    :bit(at) => (key >> at) & 1
-    :serial_number => key
-  }
-}
-
-// Inserts the keys in rising order. The judge supplies the lowest bit in which two differ.
-fn bitwise(size: Int) -> Numbers {
-  var map = Numbers.new()
-  for key in 0..size {
-    _ = map.find_or_insert(
-      key,
-      (),
-      ask,
-      (a, b) => :separated_by(:bit(Int(u64(a ^ b).trailing_zeros()))),
-    )
-  }
-
-  map
-}
+import ../fixtures/numbers { Numbers, Question, ask, bitwise }
 
 // Expects a refusal that changes nothing, and returns the keys in each of its groups.
 fn refusal(edit map: Numbers, test: Question) -> List<List<Int>> {
   before = snapshot(map)
   map.forget(test) catch StillNeeded { groups } {
     expect snapshot(map) == before
-    return groups.map(group => group.map(id => copy map.key(id) else panic("it's stored")))
+    return groups.map(group => group.map(id => numbers.key_of(map, id)))
   }
 
   panic("the test was forgotten")

@@ -2,13 +2,11 @@
 import questionmap { QuestionMap }
 
 // A test asks whether a number is below some limit.
-type Numbers = QuestionMap<Int, (), Int, Bool>
-
 fn is_below(number: Int, limit: Int) -> Bool { number < limit }
 
 test "a chain a thousand questions deep is searched, balanced and emptied" {
   set_time_limit(120s)
-  var map = Numbers.new()
+  var map = QuestionMap<Int, (), Int, Bool>.new()
   ids = List.filled_by(1024, number => {
     map.find_or_insert(number, (), is_below, (item, _) => :separated_by(item)).id()
   })
