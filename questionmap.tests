@@ -32,11 +32,35 @@ fn lookup(map: Words, word: Str) -> (Id?, List<Int>) {
   (id, asked)
 }
 
-// All that a caller can learn from a map, and the id that it will give out next.
-fn snapshot(map: Words) -> (Id, List<(Id, Entry<Text, Int>, List<Int>, Map<Int, Char>)>) {
-  entries = map.ids()
-    .map(id => (id, copy map.entries[id], map.tree.path(id), map.tree.answers(id).in_order()))
-  (map.next_id, entries)
+// All that a caller can learn from a map, now or after later calls. Wherever a test says that a
+// call changes nothing, it means that this stays the same.
+pub data Snapshot<K, V, Test, Outcome> {
+  next_id: Id,
+  tests: List<Test>,
+  entries: List<EntrySnapshot<K, V, Test, Outcome>>,
+}
+
+// The outcomes are in the order that the entry took their tests.
+pub data EntrySnapshot<K, V, Test, Outcome> {
+  id: Id,
+  key: K?,
+  value: V?,
+  path: List<Test>?,
+  outcomes: List<(Test, Outcome?)>,
+}
+
+pub fn snapshot<K: Copy + Owned, V: Copy + Owned, Test: Key + Copy + Owned, Outcome: Key + Copy + Owned>(
+  map: QuestionMap<K, V, Test, Outcome>,
+) -> Snapshot<K, V, Test, Outcome> {
+  entries = map.ids().map(id => EntrySnapshot {
+    id,
+    key: copy map.key(id),
+    value: copy map.get(id),
+    path: map.path(id),
+    outcomes: map.tree.answers(id).tests().map(test => (test, copy map.outcome(id, test))),
+  })
+
+  Snapshot { next_id: map.next_id, tests: map.tests(), entries }
 }
 
 data Unplugged {}

@@ -1,5 +1,5 @@
 // Forgetting, on maps whose answers are known.
-import questionmap { Cost, Exploration, Id, QuestionMap, StillNeeded }
+import questionmap { Cost, Exploration, Id, QuestionMap, StillNeeded, snapshot }
 import ../fixtures/numbers { Numbers, Question, ask, chain, is_stored_key }
 
 const low_bit = Question.bit(0)
@@ -20,12 +20,6 @@ fn tuned() -> Numbers {
   expect map.reorganize(cost) and map.total_cost(cost) == 8
   expect map.tests() == [:equals(0), low_bit, high_bit, :equals(1), :equals(2)]
   map
-}
-
-// The listed tests, and each entry's path and outcomes.
-fn snapshot(map: Numbers) -> (List<Question>, List<(Id, List<Question>?, List<Int?>)>) {
-  tests = map.tests()
-  (tests, map.ids().map(id => (id, map.path(id), tests.map(test => copy map.outcome(id, test)))))
 }
 
 fn expect_keys_are_found(map: Numbers, size: Int = 4) {

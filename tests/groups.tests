@@ -1,5 +1,5 @@
 // What a refusal to forget names.
-import questionmap { Id, QuestionMap, StillNeeded }
+import questionmap { Id, QuestionMap, StillNeeded, snapshot }
 import random
 import ../fixtures/numbers { Numbers, Question, ask, bitwise }
 
@@ -12,11 +12,6 @@ fn refusal(edit map: Numbers, test: Question) -> List<List<Int>> {
   }
 
   panic("the test was forgotten")
-}
-
-fn snapshot(map: Numbers) -> (List<Question>, List<(List<Question>?, List<Int?>)>) {
-  tests = map.tests()
-  (tests, map.ids().map(id => (map.path(id), tests.map(test => copy map.outcome(id, test)))))
 }
 
 fn record_for(edit map: Numbers, keys: [Int], test: Question) {

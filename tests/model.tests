@@ -1,6 +1,6 @@
 // Runs generated steps through the package's public calls, beside a plain list of entries, and
 // checks the rules in NOTES.md after each one.
-import questionmap { Cost, Exploration, Id, NotSeparating, QuestionMap, StillNeeded }
+import questionmap { Cost, Exploration, Id, NotSeparating, QuestionMap, StillNeeded, snapshot }
 
 // A device is its answers to four tests. Each has three outcomes, so devices often overlap.
 type Probe = Int where 0 <= it < 4
@@ -47,11 +47,6 @@ fn logged(edit runs: List<(Device, Probe)>, device: Device, probe: Probe) -> Ans
 
 fn separating_probe(a: Device, b: Device, first: Probe) -> Probe {
   (probes[first..] + probes).first_where(probe => a[probe] != b[probe]) else panic("they're equal")
-}
-
-// Each entry's path and outcomes. `check` covers the keys and values.
-fn snapshot(map: Devices) -> List<(Id, List<Probe>?, List<Answer?>)> {
-  map.ids().map(id => (id, map.path(id), probes.map(probe => copy map.outcome(id, probe))))
 }
 
 fn World.pick(self, number: u8) -> Stored? {

@@ -1,5 +1,5 @@
 // Runs tests and judges through a port that takes time, and that can be cut short or lose calls.
-import questionmap { Cost, Id, Insertion, NotSeparating, QuestionMap, Verdict }
+import questionmap { Cost, Id, Insertion, NotSeparating, QuestionMap, Verdict, snapshot }
 import sim
 import tasks
 
@@ -59,18 +59,6 @@ fn map_of(devices: [Device]) -> Devices {
   var map = Devices.new()
   for device in devices { _ = insert(edit map, device) }
   map
-}
-
-fn snapshot(map: Devices) -> List<(Id, Device?, Int?, List<Bit>?, List<Int?>)> {
-  map.ids().map(id => {
-    (
-      id,
-      copy map.key(id),
-      copy map.get(id),
-      map.path(id),
-      bits.map(bit => copy map.outcome(id, bit)),
-    )
-  })
 }
 
 fn reads_since(count: Int) -> List<(Device, Bit)> {
