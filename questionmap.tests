@@ -1,4 +1,6 @@
-// In these tests a key is a word, and a test asks for the letter at some position.
+import ./fixtures/numbers
+
+// In most of these tests a key is a word, and a test asks for the letter at some position.
 type Words = QuestionMap<Text, Int, Int, Char>
 
 fn letter(word: Text, position: Int) -> Char { word.char_list().get(position) else ' ' }
@@ -116,6 +118,13 @@ test "a test that gives both the same outcome is refused" {
     and entry == ids[0]
     and outcome == letter("cat", test)
   expect snapshot(map) == snapshot(before)
+}
+
+test "a refusal's message names the entry, and the refused test isn't listed" {
+  var map = numbers.bitwise(2)
+  expect numbers.insert(edit map, 3, numbers.ask, (_, _) => :bit(2)) fails NotSeparating(refused)
+    and "{refused}" == "the test gives the new item the same outcome as entry #1"
+  expect map.tests() == [:bit(0)]
 }
 
 // Answers 'a' the first time, and then 'z'.

@@ -20,9 +20,15 @@ fn report(runs: Int, spent: Cost, cost_before: i128, cost_after: i128) -> Explor
   Exploration { runs, spent, cost_before, cost_after }
 }
 
-fn paths(map: Numbers) -> List<List<Question>?> { map.ids().map(id => map.path(id)) }
+fn paths<V: Owned, Test: Key + Copy + Owned, Outcome: Key + Copy + Owned>(
+  map: QuestionMap<Int, V, Test, Outcome>,
+) -> List<List<Test>?> {
+  map.ids().map(id => map.path(id))
+}
 
-fn record_count(map: Numbers) -> Int {
+fn record_count<V: Owned, Test: Key + Copy + Owned, Outcome: Key + Copy + Owned>(
+  map: QuestionMap<Int, V, Test, Outcome>,
+) -> Int {
   map.tests().sum(test => map.ids().count(id => map.outcome(id, test) is not none))
 }
 
@@ -165,7 +171,37 @@ test "README.md's example ends within 5% of 712" {
   expect done.cost_before == 5150 and done.cost_after <= 747
 }
 
-// So many tests are offered below that each group has only a shortlist of them.
+test "200 graders spend a budget of 1,000 on their listed tests" {
+  var map = graders(200)
+  expect map.tests().size == 199
+  expect map.explore(_ => 1, passes, map.tests(), 1000) == report(1000, 1000, 20_099, 1944)
+}
+
+// So many tests are offered below that each part of the tree weighs only a shortlist of them.
+
+test "300 graders need only some of a budget of 3,000 for their listed tests" {
+  var map = graders(300)
+  expect map.tests().size == 299
+  expect map.explore(_ => 1, passes, map.tests(), 3000) == report(2696, 2696, 45_149, 2631)
+}
+
+test "a failure after a thousand runs keeps their outcomes, and every path" {
+  before = graders(300)
+  var map = copy before, runs = 0
+  expect map.explore(
+    _ => 1,
+    (mark, score) => {
+      runs += 1
+      if runs == 1001 { fail Unplugged {} }
+      passes(mark, score)
+    },
+    before.tests(),
+    3000,
+  ) fails Unplugged {}
+
+  expect paths(map) == paths(before)
+  expect record_count(before) == 45_149 and record_count(map) == 46_149
+}
 
 test "a budget that can try every test finds the few good ones among a thousand" {
   var map = wide(16), offered = List.filled_by(1000, at => Question.equals(100 + at))

@@ -63,6 +63,30 @@ test "a forgotten test is run afresh when it's recorded or surveyed" {
   expect runs.map(run => run.0) == [2, 0, 1, 3]
 }
 
+test "a test that's recorded again is listed last, and reorganizing keeps that order" {
+  var map = chain(2)
+  for number in 1..=6 { map.survey(:equals(number), ask) }
+  map.survey(:serial_number, ask)
+  expect map.forget(:equals(2)) == 2
+  map.record(map.ids()[0], :equals(2), ask)
+  listed = [0, 1, 3, 4, 5, 6].map(number => Question.equals(number)) + [:serial_number, :equals(2)]
+  expect map.tests() == listed
+  expect map.reorganize(cost) and map.total_cost(cost) == 2
+  expect map.tests() == listed
+}
+
+// So many calls make the map build an index of its tests, which the insertion has to discard.
+test "forgetting sees an entry that was inserted after many earlier calls" {
+  var map = chain(2)
+  map.survey(:serial_number, ask)
+  for _ in 0..20 { expect map.forget(:equals(9)) == 0 }
+  expect numbers.insert(edit map, 2, ask, is_stored_key) is :added(id)
+    and map.separator(map.ids()[1], id) == :equals(1)
+  expect map.forget(:equals(1)) fails StillNeeded { groups } and groups == [copy map.ids()[1..]]
+  expect map.forget(:serial_number) == 2
+  expect map.tests() == [:equals(0), :equals(1)]
+}
+
 test "a forgotten test is run afresh when it's offered" {
   var map = chain(4)
   report = Exploration { runs: 4, spent: 4, cost_before: 90, cost_after: 90 }

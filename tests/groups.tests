@@ -46,6 +46,28 @@ test "a test only splits a group once all its entries have taken it" {
   expect refusal(edit map, :bit(0)) == [[0, 1], [2, 3]]
 }
 
+test "removing all but one entry of each group lets the test be forgotten" {
+  var map = bitwise(8)
+  expect refusal(edit map, :bit(2)).size == 4
+  ids = map.ids()
+  for key in [0, 5, 2, 7] { _ = map.remove(ids[key]) }
+  expect map.forget(:bit(2)) == 4
+  expect map.ids().all(id => map.path(id) == [:bit(0), :bit(1)])
+  expect map.tests() == [:bit(0), :bit(1)]
+}
+
+test "each group can have a stand-in of its own" {
+  var map = bitwise(4)
+  expect refusal(edit map, :bit(1)) == [[0, 2], [1, 3]]
+  record_for(edit map, [0, 2], :serial_number)
+  record_for(edit map, [1, 3], :equals(1))
+  expect map.forget(:bit(1)) == 4
+  ids = map.ids()
+  for key in [0, 2] { expect map.path(ids[key]) == [:bit(0), :serial_number] }
+  for key in [1, 3] { expect map.path(ids[key]) == [:bit(0), :equals(1)] }
+  expect map.tests() == [:bit(0), :serial_number, :equals(1)]
+}
+
 test "two tries are enough to forget a test that 16,384 entries need" {
   set_time_limit(120s)
   var map = bitwise(16_384)
