@@ -1,7 +1,8 @@
 // What a refusal to forget names.
-import questionmap { Id, QuestionMap, StillNeeded, snapshot }
+import questionmap { Id, StillNeeded, snapshot }
 import random
 import ../fixtures/numbers { Numbers, Question, ask, bitwise }
+import ./devices { Devices, answer, insert, test_order, wear }
 
 // Expects a refusal that changes nothing, and returns the keys in each of its groups.
 fn refusal(edit map: Numbers, test: Question) -> List<List<Int>> {
@@ -78,40 +79,27 @@ test "two tries are enough to forget a test that 16,384 entries need" {
   expect map.forget(:bit(13)) == 16_384
 }
 
-// Below, a device is its outcomes for five tests, and for a last one that names it.
-type Device = List<Int>
-type Devices = QuestionMap<Device, (), Int, Int>
+// Below, a device has five ordinary tests, and then a serial number.
+const ordinary_tests = 5
+const serial_number = ordinary_tests
 
-const naming = 5
-
-fn answer(device: Device, test: Int) -> Int { device[test] }
-
-// Some entries were removed, and each test is on record for none, some or all of the rest.
-fn random_map(edit rng: random.Rng) -> Devices {
+// Draws a map that's small enough to try every set of its entries. Some entries were removed, and
+// each ordinary test is on record for none, some or all of the rest.
+fn small_map(edit rng: random.Rng) -> Devices {
   var map = Devices.new()
   for number in 0..12 {
-    device = List.filled_by(naming, test => rng.below(2 + test % 2)) + [number]
-    first = rng.below(naming)
-    tests = List.filled_by(naming, at => (first + at) % naming)
-    _ = map.find_or_insert(device, (), answer, (a, b) => {
-      :separated_by(tests.first_where(test => a[test] != b[test]) else return :same)
-    })
+    device = List.filled_by(ordinary_tests, test => rng.below(2 + test % 2)) + [number]
+    insert(edit map, device, test_order(ordinary_tests, rng.below(ordinary_tests)))
   }
 
   size = 3 + rng.below(7)
-  while map.size() > size { _ = map.remove(map.ids()[rng.below(map.size())]) }
-  for test in 0..naming {
-    percent = [0, 0, 50, 90, 100][rng.below(5)]
-    for id in map.ids() {
-      if rng.below(100) < percent { map.record(id, test, answer) }
-    }
-  }
-
+  wear(edit map, edit rng, size, test_order(ordinary_tests), [0, 0, 50, 90, 100])
   if rng.chance(0.5) { _ = map.reorganize(test => 1 + test) }
   map
 }
 
-// Finds the groups by the ticket's own words, trying every set of entries.
+// Tries every set of entries. A group is two or more that no other test splits, of those that
+// they've all taken, and that isn't part of a larger such set.
 fn groups_that_need(map: Devices, unwanted: Int) -> List<List<Id>> {
   var sets: List<List<Id>> = [[]]
   for id in map.ids() { sets.append(sets.map(set => set + [id])) }
@@ -131,12 +119,12 @@ fn is_part_of(set: [Id], larger: [Id]) -> Bool {
 
 test "a refusal names just the entries that need the test, so the second try succeeds" (seed: u32) {
   var rng = random.new(seed)
-  before = random_map(edit rng)
-  for test in 0..naming {
+  before = small_map(edit rng)
+  for test in 0..ordinary_tests {
     var map = copy before, named = List<List<Id>>()
     _ = map.forget(test) catch StillNeeded { groups } { named = groups }
     expect named == groups_that_need(before, test)
-    for id in named.flat_map(group => group) { map.record(id, naming, answer) }
+    for id in named.flat_map(group => group) { map.record(id, serial_number, answer) }
     expect map.forget(test) succeeds
   }
 }

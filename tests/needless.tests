@@ -1,16 +1,11 @@
 // However large a map is, reorganizing or exploring leaves no needless question that costs
 // anything.
-import questionmap { Cost, QuestionMap }
+import questionmap { Cost }
 import random
-
-// A device is its outcome for each test.
-type Device = List<Int>
-type Devices = QuestionMap<Device, (), Int, Int>
+import ./devices { Device, Devices, answer, insert, test_order, wear }
 
 // The tests that an entry has still to be asked, each with its outcome.
 type Path = List<(Int, Int)>
-
-fn answer(device: Device, test: Int) -> Int { device[test] }
 
 fn outcome_on(path: Path, test: Int) -> Int? { path.first_where(step => step.0 == test)?.1 }
 
@@ -62,23 +57,12 @@ fn random_devices(edit rng: random.Rng, options: Int, checksums: Int) -> List<De
 }
 
 // Inserts the devices, removes a few, and records each test for none, most or all of the rest.
-fn random_map(edit rng: random.Rng, devices: [Device]) -> Devices {
-  var tests = List.filled_by(devices[0].size, test => test), map = Devices.new()
+fn worn_map_of(edit rng: random.Rng, devices: [Device]) -> Devices {
+  var tests = test_order(devices[0].size), map = Devices.new()
   rng.shuffle(edit tests)
-  for device in devices {
-    _ = map.find_or_insert(device, (), answer, (a, b) => {
-      :separated_by(tests.first_where(test => a[test] != b[test]) else return :same)
-    })
-  }
-
-  for _ in 0..rng.below(4) { _ = map.remove(map.ids()[rng.below(map.size())]) }
-  for test in tests {
-    percent = [0, 90, 100, 100][rng.below(4)]
-    for id in map.ids() {
-      if rng.below(100) < percent { map.record(id, test, answer) }
-    }
-  }
-
+  for device in devices { insert(edit map, device, tests) }
+  size = map.size() - rng.below(4)
+  wear(edit map, edit rng, size, tests, [0, 90, 100, 100])
   map
 }
 
@@ -101,7 +85,7 @@ test "a reorganized or explored tree has no needless question that costs anythin
     options = 2 + rng.below(2)
     checksums = 1 + rng.below(3)
     devices = random_devices(edit rng, options, checksums)
-    var map = random_map(edit rng, devices)
+    var map = worn_map_of(edit rng, devices)
 
     // A checksum tends to be cheap, which is what gets it asked.
     costs = List.filled_by(options, _ => prices[4 + rng.below(5)])

@@ -1,14 +1,8 @@
 // Compares reorganized and explored trees with the cheapest ones, which it finds by trying every
 // tree.
-import questionmap { Cost, Exploration, QuestionMap }
+import questionmap { Cost, Exploration }
 import random
-
-type Device = List<Int>
-type Devices = QuestionMap<Device, (), Int, Int>
-
-const test_count = 6
-
-fn answer(device: Device, test: Int) -> Int { device[test] }
+import ./devices { Device, Devices, answer, surveyed_map, test_count, worn_map }
 
 // Only uses a test where every device has it on record, as the map has to.
 fn lowest_cost(records: [List<Int?>], costs: [Cost]) -> Int {
@@ -25,49 +19,6 @@ fn lowest_cost(records: [List<Int?>], costs: [Cost]) -> Int {
   totals.min() else panic("some test separates them")
 }
 
-// Inserts some random devices. Tests have two to four outcomes, and about a quarter aren't
-// surveyed.
-fn random_map(edit rng: random.Rng, count: Int) -> Devices {
-  widths = List.filled_by(test_count, _ => 2 + rng.below(3))
-  var map = Devices.new()
-  for _ in 0..count {
-    _ = map.find_or_insert(widths.map(width => rng.below(width)), (), answer, (a, b) => {
-      test =
-        List.filled_by(test_count, at => at).first_where(at => a[at] != b[at]) else return :same
-      :separated_by(test)
-    })
-  }
-
-  for test in 0..test_count {
-    if rng.below(4) > 0 { map.survey(test, answer) }
-  }
-
-  map
-}
-
-// A map that has been in use: some entries were removed, and each test is on record for only some.
-fn worn_map(edit rng: random.Rng, count: Int) -> Devices {
-  widths = List.filled_by(test_count, _ => 2 + rng.below(3))
-  var map = Devices.new()
-  for _ in 0..count + count / 2 {
-    first = rng.below(test_count)
-    _ = map.find_or_insert(widths.map(width => rng.below(width)), (), answer, (a, b) => {
-      tests = List.filled_by(test_count, at => (first + at) % test_count)
-      :separated_by(tests.first_where(at => a[at] != b[at]) else return :same)
-    })
-  }
-
-  while map.size() > count { _ = map.remove(map.ids()[rng.below(map.size())]) }
-  for test in 0..test_count {
-    percent = [0, 70, 90, 100][rng.below(4)]
-    for id in map.ids() {
-      if rng.below(100) < percent { map.record(id, test, answer) }
-    }
-  }
-
-  map
-}
-
 // Reorganizes a map for random costs, and returns its total cost and the lowest possible one.
 fn totals(take map: Devices, edit rng: random.Rng) -> (Int, Int) {
   costs = List.filled_by(test_count, _ => Cost(rng.below(20)))
@@ -79,7 +30,7 @@ fn totals(take map: Devices, edit rng: random.Rng) -> (Int, Int) {
 test "a map of up to twelve entries gets the cheapest tree" {
   var rng = random.new(1)
   for round in 0..300 {
-    (total, lowest) = totals(random_map(edit rng, 12 - round % 6), edit rng)
+    (total, lowest) = totals(surveyed_map(edit rng, 12 - round % 6), edit rng)
     expect total == lowest
   }
 }
@@ -203,7 +154,7 @@ fn explored(
 test "these larger maps get a tree that's close to the cheapest" {
   var rng = random.new(2), cheapest_count = 0
   for _ in 0..100 {
-    (total, lowest) = totals(random_map(edit rng, 50), edit rng)
+    (total, lowest) = totals(surveyed_map(edit rng, 50), edit rng)
     expect lowest <= total and total * 10 <= lowest * 11
     if total == lowest { cheapest_count += 1 }
   }
