@@ -1,7 +1,7 @@
 // Times exploring chains with 32 offered tests that only just pay, or just fail to, so that the
 // tree stays deep. It exits with 1 if a call takes three times as long as reorganizing does. The
 // arguments are the number of entries and of drawn offers, as in `2000 12`. The first offer isn't
-// drawn: it's the slowest that a reviewer found.
+// drawn: on a chain of 10,000, it once took seven times as long as reorganizing.
 import questionmap { Cost, Exploration }
 import random
 import ../fixtures/numbers { Question, ask }

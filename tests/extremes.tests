@@ -1,4 +1,4 @@
-// Shapes that generated steps never reach.
+// What generated steps never reach: a very deep tree, and keys and values that can't be copied.
 import questionmap { QuestionMap }
 
 // A test asks whether a number is below some limit.
