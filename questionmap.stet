@@ -12,7 +12,7 @@
 
 pub module
 
-import ./planner { Planner, plan_without }
+import ./planning/planner { Planner, plan_without }
 import ./tree { Addition, Tree, Walk }
 
 // Refers to an entry, and finds nothing once that entry is removed. Use it only with the map that

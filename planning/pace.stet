@@ -4,7 +4,7 @@
 // test at each would take many times as long as reorganizing. So the questions are kept as they are
 // until they've ruled out a fair part of the rows, or added a fair part to what the rows pay. That
 // delays a better test by little, and never in a small group or near the top.
-import ./tree { Cost }
+import ../tree { Cost }
 
 // A fair part is one in this many.
 const parts = 16

@@ -11,7 +11,7 @@ import bitset { BitSet }
 import ./column { Column }
 import ./exact
 import ./pace { Pace }
-import ./tree { Cost }
+import ../tree { Cost }
 
 // A row lists the tests that an entry has taken, and a test's column has its outcomes. The search
 // reads one test for many rows at a time, so this keeps what it needs in the processor's cache.

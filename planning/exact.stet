@@ -1,5 +1,5 @@
 // Finds the best first test for a few rows, by trying every tree. A set of rows is a bit mask.
-import ./tree { Cost }
+import ../tree { Cost }
 
 // The work doubles with each row, so larger groups are left to a heuristic.
 pub const max_rows = 12

@@ -1,8 +1,8 @@
 // Proposes another shape for a tree. It numbers the caller's tests and outcomes, so that the
 // search doesn't have to hash or copy them.
-import ./explorer { Explorer }
+import ../exploring/explorer { Explorer }
 import ./layout { Inseparable, Layout, Table }
-import ./tree { Addition, Cost, Id, Tree }
+import ../tree { Addition, Cost, Id, Tree }
 
 // A copy of a tree's records, and the cheapest shape that's been found for them so far.
 pub type Planner<Test: Key + Copy + Owned, Outcome: Key + Copy + Owned> {

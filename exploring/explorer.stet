@@ -7,10 +7,10 @@
 // group's own first question is in the race too, and needs no runs. The tree is then thrown away,
 // and the search builds its own from the outcomes.
 import random
-import ./exact
-import ./layout { Layout, Table }
-import ./pace { Pace }
-import ./tree { Cost }
+import ../planning/exact
+import ../planning/layout { Layout, Table }
+import ../planning/pace { Pace }
+import ../tree { Cost }
 
 // With budget to spare, every test is tried on up to this many of a group's rows before the race.
 const trial_size = 32
