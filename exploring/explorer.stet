@@ -8,8 +8,9 @@
 // and the search builds its own from the outcomes.
 import random
 import ../planning/exact
-import ../planning/layout { Layout, Table }
+import ../planning/layout { Layout, first_test, split_by, tree_cost }
 import ../planning/pace { Pace }
+import ../planning/table { Table }
 import ../tree { Cost }
 
 // With budget to spare, every test is tried on up to this many of a group's rows before the race.
@@ -139,7 +140,9 @@ fn Explorer.add(edit self, take group: Group) {
 // last of them is in place, so what's been started is finished first.
 fn is_more_urgent(a: Group, b: Group) -> Bool { (a.unpaid, a.mean_cost) > (b.unpaid, b.mean_cost) }
 
-fn mean_cost(table: Table, members: Layout) -> F64 { F64(table.cost(members)) / F64(members.size) }
+fn mean_cost(table: Table, members: Layout) -> F64 {
+  F64(tree_cost(table, members)) / F64(members.size)
+}
 
 // Starts a race if it's the group's turn for one, and otherwise keeps its own first question.
 fn Explorer.visit(edit self, table: Table, take group: Group) {
@@ -147,7 +150,7 @@ fn Explorer.visit(edit self, table: Table, take group: Group) {
   allowance = @allowance(F64(@left) * F64(size) / F64(@pending_rows), size)
   @pending_rows -= size
 
-  test = layout.first_test(group.members)
+  test = first_test(group.members)
   if group.pace.take_turn(size, table.costs[test]) {
     @start_race(table, group, allowance)
   } else {
@@ -177,7 +180,7 @@ fn Explorer.start_race(edit self, table: Table, take group: Group, allowance: F6
     runners.push(Runner { at, prior })
   }
 
-  holder = revise(table, Guess { test: layout.first_test(group.members) }, rows)
+  holder = revise(table, Guess { test: first_test(group.members) }, rows)
   @race = Race { group, rows, holder, runners }
 }
 
@@ -204,12 +207,33 @@ fn Explorer.fill_shortlist(self, table: Table, edit group: Group, rows: [Int], a
     group.drawn += 1
   }
 
-  begun = table.begun_tests(rows.first_items(trial_size)).filter(test => @offered.has(test))
+  begun = begun_tests(table, rows.first_items(trial_size)).filter(test => @offered.has(test))
   for test in begun.first_items(shortlist_size) {
     _ = guesses.get_or_insert(test, Guess { test, bits: promising_bits })
   }
 
   group.guesses = guesses.values()
+}
+
+// How some rows answered one test.
+type Tally { first: Int, takers: Int = 0, is_alike: Bool = true }
+
+// Lists the tests that some of these rows have taken, apart from those that they all answered
+// alike. The ones that got two outcomes come first, and then the cheap and the most taken.
+fn begun_tests(table: Table, rows: [Int]) -> List<Int> {
+  var tallies = Map<Int, Tally>()
+  for row in rows {
+    for test in table.rows[row] {
+      outcome = table.known_outcome(row, test)
+      edit seen = tallies.get_or_insert(test, Tally { first: outcome })
+      seen.takers += 1
+      if outcome != seen.first { seen.is_alike = false }
+    }
+  }
+
+  tallies.retain((_, tally) => not tally.is_alike or tally.takers < rows.size)
+  tallies.keys()
+    .sorted_by(test => (tallies[test].is_alike, table.costs[test], -tallies[test].takers))
 }
 
 // Drops the tests that have done badly, and any that the groups below have no room for.
@@ -275,7 +299,7 @@ fn cost_per_bit(table: Table, guess: Guess) -> F64 { F64(table.costs[guess.test]
 // Splits a group by the test that it's to be asked.
 fn Explorer.ask(edit self, table: Table, group: Group, test: Int) {
   pace = group.pace.after(table.costs[test])
-  for members in take table.split_by(group.members, test) {
+  for members in take split_by(table, group.members, test) {
     if members.size == 1 { continue }
     cost = mean_cost(table, members)
     has_paid = F64(table.costs[test]) + cost < group.mean_cost

@@ -1,7 +1,9 @@
 // Proposes another shape for a tree. It numbers the caller's tests and outcomes, so that the
 // search doesn't have to hash or copy them.
 import ../exploring/explorer { Explorer }
-import ./layout { Inseparable, Layout, Table }
+import ./layout { Layout }
+import ./search { Inseparable, layout_of, paced_search, replace_test, search }
+import ./table { Table }
 import ../tree { Addition, Cost, Id, Tree }
 
 // A copy of a tree's records, and the cheapest shape that's been found for them so far.
@@ -29,7 +31,7 @@ pub fn Planner.new(
   cost_of: pure fn(Test) -> Cost,
 ) -> Planner<Test, Outcome> {
   var planner = Planner.of(current, cost_of)
-  planner.best = planner.table.search(planner.best)
+  planner.best = search(planner.table, planner.best)
   planner
 }
 
@@ -49,7 +51,7 @@ fn Planner.of(
   }
 
   paths = ids.map(id => current.path(id).map(test => number_of(edit tests, test)))
-  best = table.layout_of(paths)
+  best = layout_of(table, paths)
   Planner { ids, tests, outcomes, table, best }
 }
 
@@ -60,7 +62,7 @@ pub fn plan_without<Test: Key + Copy + Owned, Outcome: Key + Copy + Owned>(
 ) -> List<Addition<Test>> fails StillNeeded {
   var planner = Planner.of(current, _ => 1)
   number = number_of(edit planner.tests, test)
-  planner.best = planner.table.replace_test(number, planner.best) catch Inseparable { groups } {
+  planner.best = replace_test(planner.table, number, planner.best) catch Inseparable { groups } {
     named = groups.map(members => members.map(member => planner.ids[member.row]).sorted())
     fail StillNeeded { groups: named.sorted_by(group => group[0]) }
   }
@@ -93,7 +95,7 @@ pub fn Planner.learn(edit self, id: Id, test: Test, outcome: Outcome) {
 // Searches with what it has learned. That starts from the best shape so far, since a search with
 // more outcomes can otherwise end with a dearer one. It's paced, since those outcomes can make a
 // full search far slower than the first one was.
-pub fn Planner.search_again(edit self) { @best = @table.paced_search(@best) }
+pub fn Planner.search_again(edit self) { @best = paced_search(@table, @best) }
 
 // Returns the additions that would grow the proposed tree from nothing.
 pub fn Planner.plan(take self) -> List<Addition<Test>> {
