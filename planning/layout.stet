@@ -14,6 +14,11 @@ pub type Layout = List<Member>
 // A fork, and a position in a layout.
 type Mark { fork: Fork, at: Int }
 
+// Lists every row, with no questions between them yet.
+pub fn all_rows(table: Table) -> Layout {
+  List.filled_by(table.rows.size, row => Member { row, fork: none })
+}
+
 // Returns the test at the top of a tree.
 pub fn first_test(layout: Layout) -> Int {
   top_fork(layout)?.test else panic("a tree of two rows or more has a fork")

@@ -1,8 +1,11 @@
 // Proposes another shape for a tree. It numbers the caller's tests and outcomes, so that the
 // search doesn't have to hash or copy them.
 import ../exploring/explorer { Explorer }
+import ./builder { layout_of }
 import ./layout { Layout }
-import ./search { Inseparable, layout_of, paced_search, replace_test, search }
+import ./pace { Pace }
+import ./search { search }
+import ./stand_ins { Inseparable, replace_test }
 import ./table { Table }
 import ../tree { Addition, Cost, Id, Tree }
 
@@ -31,7 +34,7 @@ pub fn Planner.new(
   cost_of: pure fn(Test) -> Cost,
 ) -> Planner<Test, Outcome> {
   var planner = Planner.of(current, cost_of)
-  planner.best = search(planner.table, planner.best)
+  planner.best = search(planner.table, planner.best, none)
   planner
 }
 
@@ -95,7 +98,7 @@ pub fn Planner.learn(edit self, id: Id, test: Test, outcome: Outcome) {
 // Searches with what it has learned. That starts from the best shape so far, since a search with
 // more outcomes can otherwise end with a dearer one. It's paced, since those outcomes can make a
 // full search far slower than the first one was.
-pub fn Planner.search_again(edit self) { @best = paced_search(@table, @best) }
+pub fn Planner.search_again(edit self) { @best = search(@table, @best, Pace.new()) }
 
 // Returns the additions that would grow the proposed tree from nothing.
 pub fn Planner.plan(take self) -> List<Addition<Test>> {
