@@ -12,7 +12,7 @@
 
 pub module
 
-import ./planning/planner { Planner, plan_without }
+import ./planning/planner { Planner, plan_by_search, plan_without }
 import ./tree { Addition, Tree, Walk }
 
 // Refers to an entry, and finds nothing once that entry is removed. Use it only with the map that
@@ -435,7 +435,7 @@ pub fn QuestionMap.reorganize(edit self, cost_of: pure fn(Test) -> Cost) -> Bool
 
   claim every id: Id { @is_same_entry(id, old self) }
 
-  proposed = @tree.regrown(Planner.new(@tree, cost_of).plan())
+  proposed = @tree.regrown(plan_by_search(@tree, cost_of))
   if proposed.total_cost(cost_of) >= @tree.total_cost(cost_of) { return false }
   @tree = proposed
   true
@@ -501,7 +501,8 @@ fn QuestionMap.run_for_planner<K, V, Test, Outcome, E>(
   claim if succeeds { result.2 <= budget }
 
   var runs = 0, spent: Cost = 0
-  var planner = Planner.new(@tree, cost_of)
+  var planner = Planner.copy_of(@tree, cost_of)
+  planner.search()
   var explorer = planner.explorer(allowed, cost_of, budget)
   while planner.next_run(edit explorer) is some((id, test)) {
     invariant every each: Id { @keeps(each, old self) }  // Records are only ever added.

@@ -18,8 +18,7 @@ pub type Planner<Test: Key + Copy + Owned, Outcome: Key + Copy + Owned> {
   best: Layout,
 }
 
-// Of the tests that all of a group's entries have taken, just one gets different outcomes from
-// them. Each group lists its entries oldest first, and they come in the order of their oldest.
+// questionmap.stet exports this failure, and says what a group is.
 pub data StillNeeded { groups: List<List<Id>> }
 
 StillNeeded is Shown {
@@ -28,18 +27,8 @@ StillNeeded is Shown {
   }
 }
 
-// Searches for a cheaper shape, with the outcomes that the tree has now.
-pub fn Planner.new(
-  current: Tree<Test, Outcome>,
-  cost_of: pure fn(Test) -> Cost,
-) -> Planner<Test, Outcome> {
-  var planner = Planner.of(current, cost_of)
-  planner.best = search(planner.table, planner.best, none)
-  planner
-}
-
-// Starts from the shape that the tree has now.
-fn Planner.of(
+// Copies a tree's records, and starts from the shape that it has now.
+pub fn Planner.copy_of(
   current: Tree<Test, Outcome>,
   cost_of: pure fn(Test) -> Cost,
 ) -> Planner<Test, Outcome> {
@@ -58,12 +47,25 @@ fn Planner.of(
   Planner { ids, tests, outcomes, table, best }
 }
 
+// Searches for a cheaper shape.
+pub fn Planner.search(edit self) { @best = search(@table, @best, none) }
+
+// Returns a plan for the cheapest tree that a search finds.
+pub fn plan_by_search<Test: Key + Copy + Owned, Outcome: Key + Copy + Owned>(
+  current: Tree<Test, Outcome>,
+  cost_of: pure fn(Test) -> Cost,
+) -> List<Addition<Test>> {
+  var planner = Planner.copy_of(current, cost_of)
+  planner.search()
+  planner.plan()
+}
+
 // Returns a plan for a tree in which other recorded tests stand in for one that it asks.
 pub fn plan_without<Test: Key + Copy + Owned, Outcome: Key + Copy + Owned>(
   current: Tree<Test, Outcome>,
   test: Test,
 ) -> List<Addition<Test>> fails StillNeeded {
-  var planner = Planner.of(current, _ => 1)
+  var planner = Planner.copy_of(current, _ => 1)
   number = number_of(edit planner.tests, test)
   planner.best = replace_test(planner.table, number, planner.best) catch Inseparable { groups } {
     named = groups.map(members => members.map(member => planner.ids[member.row]).sorted())
