@@ -7,6 +7,8 @@
 // group's own first question is in the race too, and needs no runs. The tree is then thrown away,
 // and the search builds its own from the outcomes.
 import random
+import ./budget { Budget, Run, price }
+import ./estimate { Guess, revise, sample_of, trusted_size }
 import ../planning/exact
 import ../planning/layout { Layout, first_test, split_by, tree_cost }
 import ../planning/pace { Pace }
@@ -15,12 +17,6 @@ import ../tree { Cost }
 
 // With budget to spare, every test is tried on up to this many of a group's rows before the race.
 const trial_size = 32
-
-// A sample of this size is trusted over any guess.
-const trusted_size = 256
-
-// How far a guess goes back toward one bit in a smaller group, where the test may do better.
-const drift = 0.1
 
 // A race's leader is passed only by a test whose cost per bit is under this fraction of its own.
 // Otherwise tests that are about as good would take turns, and each be run on most of the rows.
@@ -36,13 +32,8 @@ const shortlist_size = 64
 // A test that's thought to give fewer bits than this makes way for another.
 const promising_bits = 0.5
 
-// One test, to be run on one row.
-pub data Run { row: Int, test: Int }
-
 pub type Explorer {
-  // The runs that have been chosen and not yet handed out, and what they leave of the budget.
-  chosen: Deque<Run> = Deque(),
-  left: Cost,
+  budget: Budget,
   // Each row's place in one shuffled order. Samples follow it, so a group reuses its parent's.
   ranks: List<Int>,
   // The offered tests, and the lowest of their costs.
@@ -55,9 +46,6 @@ pub type Explorer {
   pending: Heap<Group> = Heap(),
   pending_rows: Int = 0,
 }
-
-// How many bits of information a test is thought to give. At first, it's taken to halve a group.
-type Guess { test: Int, bits: F64 = 1.0 }
 
 // The rows that reach one place in the new tree.
 type Group {
@@ -96,12 +84,18 @@ pub fn Explorer.new(table: Table, start: Layout, offered: [Int], budget: Cost) -
   rng.shuffle(edit new_tests)
   new_tests.sort_by_int(test => table.costs[test])
   cheapest = offered.map(test => table.costs[test]).min()
-  var explorer = Explorer { left: budget, ranks, offered: Set.of(offered), cheapest, new_tests }
+  var explorer = Explorer {
+    budget: Budget.new(budget),
+    ranks,
+    offered: Set.of(offered),
+    cheapest,
+    new_tests,
+  }
 
   // With every outcome, the search is sure to find the cheapest tree for a few rows.
   runs_all = rows.size <= exact.max_rows and offered.sum(test => price(table, test, rows)) <= budget
   for test in offered {
-    if runs_all or table.costs[test] == 0 { explorer.choose(table, test, rows) }
+    if runs_all or table.costs[test] == 0 { explorer.budget.choose(table, test, rows) }
   }
 
   if not runs_all {
@@ -118,17 +112,16 @@ pub fn Explorer.new(table: Table, start: Layout, offered: [Int], budget: Cost) -
 
 // Returns the next run to make, whose outcome has to be in the table before the next call.
 pub fn Explorer.next_run(edit self, table: Table) -> Run? {
-  while @chosen.is_empty() {
+  loop {
+    if @budget.next_run() is some(run) { return run }
     if @race.take() is some(race) {
       @continue_race(table, race)
     } else {
       group = try @pending.pop(is_more_urgent)
-      if (try @cheapest) > @left { return none }
+      if (try @cheapest) > @budget.left { return none }
       @visit(table, group)
     }
   }
-
-  @chosen.pop_front()
 }
 
 fn Explorer.add(edit self, take group: Group) {
@@ -147,7 +140,7 @@ fn mean_cost(table: Table, members: Layout) -> F64 {
 // Starts a race if it's the group's turn for one, and otherwise keeps its own first question.
 fn Explorer.visit(edit self, table: Table, take group: Group) {
   size = group.members.size
-  allowance = @allowance(F64(@left) * F64(size) / F64(@pending_rows), size)
+  allowance = @allowance(F64(@budget.left) * F64(size) / F64(@pending_rows), size)
   @pending_rows -= size
 
   test = first_test(group.members)
@@ -173,10 +166,10 @@ fn Explorer.start_race(edit self, table: Table, take group: Group, allowance: F6
   var runners = List<Runner>()
   for at, prior in group.guesses {
     cost = F64(table.costs[prior.test])
-    if cost >= group.mean_cost or not @can_afford(table, prior.test, rows) { continue }
+    if cost >= group.mean_cost or not @budget.can_afford(table, prior.test, rows) { continue }
     untried = rows.first_items(trial_size).filter(row => table.outcome(row, prior.test) is none)
     count = (allowance / cost).to_int_clamped(0, trial_size)
-    @choose(table, prior.test, untried.first_items(count))
+    @budget.choose(table, prior.test, untried.first_items(count))
     runners.push(Runner { at, prior })
   }
 
@@ -252,9 +245,9 @@ fn Explorer.continue_race(edit self, table: Table, take race: Race) {
     return @ask(table, race.group, test)
   }
 
-  if @can_afford(table, test, race.rows) {
+  if @budget.can_afford(table, test, race.rows) {
     wanted = if known < trusted_size { max(2, 2 * known) } else { race.rows.size }
-    @choose(table, test, race.rows.first_items(wanted))
+    @budget.choose(table, test, race.rows.first_items(wanted))
     for edit runner in race.runners { runner.has_run = runner.prior.test == test }
   } else {
     race.runners.retain(runner => runner.prior.test != test)
@@ -276,11 +269,11 @@ fn Race.update(edit self, table: Table) {
 
   @runners.retain(runner => {
     guess = @group.guesses[runner.at]
-    guess.bits > 0.0 and cost_per_bit(table, guess) < cost_per_bit(table, @holder)
+    guess.bits > 0.0 and guess.cost_per_bit(table) < @holder.cost_per_bit(table)
   })
 
   if @runners.size > max_runners {
-    @runners.sort_by(runner => cost_per_bit(table, @group.guesses[runner.at]))
+    @runners.sort_by(runner => @group.guesses[runner.at].cost_per_bit(table))
     @runners.truncate(max_runners)
   }
 }
@@ -288,13 +281,11 @@ fn Race.update(edit self, table: Table) {
 fn Race.best_test(self, table: Table) -> Int {
   best = @runners.min_by(runner => {
     guess = @group.guesses[runner.at]
-    cost_per_bit(table, guess) * if guess.test == @leader { lead } else { 1.0 }
+    guess.cost_per_bit(table) * if guess.test == @leader { lead } else { 1.0 }
   })
 
   best?.prior.test else @holder.test
 }
-
-fn cost_per_bit(table: Table, guess: Guess) -> F64 { F64(table.costs[guess.test]) / guess.bits }
 
 // Splits a group by the test that it's to be asked.
 fn Explorer.ask(edit self, table: Table, group: Group, test: Int) {
@@ -312,84 +303,5 @@ fn Explorer.ask(edit self, table: Table, group: Group, test: Int) {
       unpaid,
       pace,
     })
-  }
-}
-
-// Revises a guess from a larger group, by what's recorded for these shuffled rows.
-fn revise(table: Table, prior: Guess, rows: [Int]) -> Guess {
-  test = prior.test
-  sample = sample_of(table, test, rows)
-  counts = tally(sample)
-  seen = information(counts, rows.size)
-  if sample.size == rows.size { return Guess { test, bits: seen } }
-  if sample.size >= trusted_size {
-    // One odd row may be the only one. If it counted for more, a deep tree would take many tests
-    // that it has no use for, and the search would have to try them all at each level.
-    is_weak = counts.any(count => count >= sample.size - 1)
-    return Guess {
-      test,
-      bits: if is_weak { information([1, rows.size - 1], rows.size) } else { seen },
-    }
-  }
-
-  // The earlier guess counts for as much as each row of the sample after the first.
-  expected = min(prior.bits + drift * (1.0 - prior.bits), F64(rows.size).log2())
-  weight = F64(max(sample.size - 1, 0))
-  blended = (expected + weight * seen) / (1.0 + weight)
-
-  // The rows that happen to have taken a test are no fair sample, but it gives what they show.
-  window = rows.first_items(trusted_size)
-  known = window.filter_map(row => table.outcome(row, test))
-  shown = information(tally(known), known.size) * F64(known.size) / F64(window.size)
-  Guess { test, bits: max(blended, shown) }
-}
-
-// Counts how often each outcome occurs.
-fn tally(outcomes: [Int]) -> List<Int> {
-  var counts = Map<Int, Int>()
-  for alike in outcomes.chunks_by(outcome => outcome) {
-    counts.get_or_insert(alike[0], 0) += alike.size
-  }
-
-  counts.values()
-}
-
-// Returns the bits that a test gives a group of this size, from the tally of a sample. It goes by
-// the chance that two rows answer alike, which a small sample shows better than it does the
-// entropy.
-fn information(counts: [Int], size: Int) -> F64 {
-  if counts.size < 2 { return 0.0 }
-  taken = counts.sum()
-
-  // Unless the sample is the whole group, one more pair is taken to be alike.
-  unseen = if taken < size { 1.0 } else { 0.0 }
-  alike = counts.sum(count => F64(count) * F64(count - 1)) + unseen
-  pairs = F64(taken) * F64(taken - 1) + unseen
-  (F64(size) / (1.0 + F64(size - 1) * alike / pairs)).log2()
-}
-
-// Returns the outcomes of the rows before the first that hasn't taken a test.
-fn sample_of(table: Table, test: Int, rows: [Int]) -> List<Int> {
-  var outcomes = List<Int>()
-  for row in rows { outcomes.push(table.outcome(row, test) else break) }
-  outcomes
-}
-
-// Whether the budget covers a test for all these rows. It only counts them if it has to.
-fn Explorer.can_afford(self, table: Table, test: Int, rows: [Int]) -> Bool {
-  i128(table.costs[test]) * rows.size <= @left or price(table, test, rows) <= @left
-}
-
-// Returns what it would cost to run a test on each of these rows that hasn't taken it.
-fn price(table: Table, test: Int, rows: [Int]) -> i128 {
-  i128(table.costs[test]) * rows.count(row => table.outcome(row, test) is none)
-}
-
-// Chooses to run a test on each of these rows that hasn't taken it. The budget has to cover that.
-fn Explorer.choose(edit self, table: Table, test: Int, rows: [Int]) {
-  for row in rows {
-    if table.outcome(row, test) is not none { continue }
-    @left -= table.costs[test]
-    @chosen.push_back(Run { row, test })
   }
 }
