@@ -7,50 +7,38 @@
 import random
 import ./budget { Budget, Run, price }
 import ./cohort { Cohort }
-import ./estimate { Guess }
-import ./race { Race, max_runners, trial_size }
+import ./race { Race }
+import ./shortlist { Selection }
 import ../planning/exact
 import ../planning/layout { Layout, first_test }
 import ../planning/table { Table }
 import ../tree { Cost }
 
-// How many tests a cohort hands down on its shortlist, and how many each can add from its records.
-const shortlist_size = 64
-
-// A test that's thought to give fewer bits than this makes way for another.
-const promising_bits = 0.5
-
 pub type Explorer {
   budget: Budget,
   // Each row's place in one shuffled order. Samples follow it, so a cohort reuses its parent's.
   ranks: List<Int>,
-  // The offered tests, and the lowest of their costs.
-  offered: Set<Int>,
+  // How many tests are offered, the lowest of their costs, and which of them each cohort weighs.
+  offered_count: Size,
   cheapest: Cost?,
-  // Those that no row had taken at the start, cheapest first.
-  new_tests: List<Int>,
+  selection: Selection,
   race: Race? = none,
   // The cohorts that are waiting for a race, and how many rows they have.
   pending: Heap<Cohort> = Heap(),
   pending_rows: Int = 0,
 }
 
-// `start` is the cheapest tree that's known.
+// `start` is the cheapest tree that's known, and `offered` lists each test once.
 pub fn Explorer.new(table: Table, start: Layout, offered: [Int], budget: Cost) -> Explorer {
   rows = List.filled_by(start.size, row => row)
   var ranks = copy rows, rng = random.new(0)
   rng.shuffle(edit ranks)
-
-  var new_tests = offered.filter(test => not table.is_taken(test))
-  rng.shuffle(edit new_tests)
-  new_tests.sort_by_int(test => table.costs[test])
-  cheapest = offered.map(test => table.costs[test]).min()
   var explorer = Explorer {
     budget: Budget.new(budget),
     ranks,
-    offered: Set.of(offered),
-    cheapest,
-    new_tests,
+    offered_count: offered.size,
+    cheapest: offered.map(test => table.costs[test]).min(),
+    selection: Selection.new(table, offered, edit rng),
   }
 
   // With every outcome, the search is sure to find the cheapest tree for a few rows.
@@ -60,11 +48,7 @@ pub fn Explorer.new(table: Table, start: Layout, offered: [Int], budget: Cost) -
   }
 
   if not runs_all {
-    // The first shortlist has every test that would get a trial, new or not.
-    allowance = explorer.allowance(F64(budget), rows.size)
-    guesses = offered
-      .filter(test => not explorer.has_shortlists() or gets_trial(table, test, allowance))
-      .map(test => Guess { test })
+    guesses = explorer.selection.first_guesses(table, explorer.allowance(F64(budget), rows.size))
     explorer.add(Cohort.new(table, start, guesses))
   }
 
@@ -113,82 +97,21 @@ fn Explorer.visit(edit self, table: Table, take cohort: Cohort) {
 // Returns what each test's trial may cost. A cohort's share of the budget is spread over the tests,
 // and the levels that are left to grow.
 fn Explorer.allowance(self, share: F64, size: Size) -> F64 {
-  share / F64(@offered.size) / F64(size).log2()
+  share / F64(@offered_count) / F64(size).log2()
 }
 
 fn Explorer.start_race(edit self, table: Table, take cohort: Cohort, allowance: F64) {
   var rows = cohort.members.map(member => member.row)
   rows.sort_by_int(row => @ranks[row])
-  if @has_shortlists() { @fill_shortlist(table, edit cohort, rows, allowance) }
+  @selection.fill(table, edit cohort, rows, allowance)
   @race = Race.start(table, cohort, rows, edit @budget, allowance)
-}
-
-fn Explorer.has_shortlists(self) -> Bool { @offered.size > max_runners }
-
-// Whether a test would be tried on two rows, which is the least that tells anything.
-fn gets_trial(table: Table, test: Int, allowance: F64) -> Bool {
-  2.0 * F64(table.costs[test]) <= allowance
-}
-
-// Adds each new test that would get a trial to a cohort's shortlist, since the runs outweigh the
-// work, and fills any gaps with those that are next in line. Then it adds the best of the tests
-// that the first of the cohort's shuffled rows have begun to take.
-fn Explorer.fill_shortlist(self, table: Table, edit cohort: Cohort, rows: [Int], allowance: F64) {
-  var guesses = Map.of(cohort.guesses, guess => (guess.test, guess))
-  for test in @new_tests {
-    if not gets_trial(table, test, allowance) or F64(table.costs[test]) >= cohort.mean_cost {
-      break
-    }
-
-    _ = guesses.get_or_insert(test, Guess { test })
-  }
-
-  for _ in 0..min(shortlist_size - guesses.size, @new_tests.size) {
-    test = @new_tests[cohort.drawn % @new_tests.size]
-    _ = guesses.get_or_insert(test, Guess { test })
-    cohort.drawn += 1
-  }
-
-  begun = begun_tests(table, rows.first_items(trial_size)).filter(test => @offered.has(test))
-  for test in begun.first_items(shortlist_size) {
-    _ = guesses.get_or_insert(test, Guess { test, bits: promising_bits })
-  }
-
-  cohort.guesses = guesses.values()
-}
-
-// How some rows answered one test.
-type Tally { first: Int, takers: Int = 0, is_alike: Bool = true }
-
-// Lists the tests that some of these rows have taken, apart from those that they all answered
-// alike. The ones that got two outcomes come first, and then the cheap and the most taken.
-fn begun_tests(table: Table, rows: [Int]) -> List<Int> {
-  var tallies = Map<Int, Tally>()
-  for row in rows {
-    for test in table.rows[row] {
-      outcome = table.known_outcome(row, test)
-      edit seen = tallies.get_or_insert(test, Tally { first: outcome })
-      seen.takers += 1
-      if outcome != seen.first { seen.is_alike = false }
-    }
-  }
-
-  tallies.retain((_, tally) => not tally.is_alike or tally.takers < rows.size)
-  tallies.keys()
-    .sorted_by(test => (tallies[test].is_alike, table.costs[test], -tallies[test].takers))
-}
-
-// Drops the tests that have done badly, and any that the cohorts below have no room for.
-fn trim_shortlist(edit cohort: Cohort) {
-  cohort.guesses.retain(guess => guess.bits >= promising_bits)
-  cohort.guesses.truncate(shortlist_size)
 }
 
 // Takes a race one step further, and splits its cohort if there's a winner.
 fn Explorer.continue_race(edit self, table: Table, take race: Race) {
   if race.advance(table, edit @budget) is some(winner) {
     var cohort = race.finish()
-    if @has_shortlists() { trim_shortlist(edit cohort) }
+    @selection.trim(edit cohort)
     @split(table, cohort, winner)
   } else {
     @race = race
