@@ -3,7 +3,7 @@
 //
 // Questions refer to each other by number, so that nothing recurses, however deep the tree grows.
 
-part proofs/paths, proofs/tree
+part forgetting, proofs/paths, proofs/tree
 
 import ./answers { Answers }
 
@@ -52,17 +52,10 @@ type Nodes<Test: Key + Copy + Owned, Outcome: Key + Copy + Owned> {
   leaves: Map<Id, Leaf<Test, Outcome>>,
 }
 
-// Which entries have taken each test, oldest first, and which tests the questions ask.
-type Index<Test: Key + Copy + Owned> { takers: Map<Test, List<Id>>, asked: Set<Test> }
-
-// How forgetting finds where a test is used. Keeping an index up to date would slow every other
-// change, so those discard it. Forgetting scans the entries, and counts its scans, until they've
-// taken as long as building an index would.
-type Finder<Test: Key + Copy + Owned> = scans(Int) | index(Index<Test>)
-
 pub type Tree<Test: Key + Copy + Owned, Outcome: Key + Copy + Owned> {
   nodes: Nodes<Test, Outcome>,
   next_question: Int where it >= 0,
+  // This only speeds up forgetting, and forgetting.stet explains it.
   finder: Finder<Test> = :scans(0),
 }
   // Each node hangs in one place, and knows which.
@@ -147,15 +140,6 @@ pub fn Tree.tests(self) -> List<Test> {
   }
 
   tests.keys()
-}
-
-// Whether any question asks this test.
-pub fn Tree.asks(self, test: Test) -> Bool {
-  claim result == any id: Id { @path_of(id).has(test) }
-
-  proof @paths_have_the_questions(test)
-  if @finder is :index(index) { return index.asked.has(test) }
-  @nodes.questions.any((_, question) => question.test == test)
 }
 
 // Follows the answers down from the root, and asks for nothing else.
@@ -316,7 +300,7 @@ pub inline fn Tree.add(edit self, id: Id, take outcomes: Map<Test, Outcome>, sep
     }
   }
 
-  @finder = :scans(0)
+  @finder.discard_index()
   (place, route) = @descend(outcomes)
   leaf = Leaf { answers: Answers.new(outcomes), place, route }
   match @nodes.at(place) {
@@ -426,7 +410,7 @@ pub fn Tree.remove(edit self, id: Id) {
   claim not @has(id)
   claim every other: Id { other == id or @is_same_entry(other, old self) }
 
-  @finder = :scans(0)
+  @finder.discard_index()
   leaf = @nodes.leaves.swap_remove(id) else panic("the entry is in the tree")
   prove (old @nodes).place_of(:leaf(id)) == leaf.place and (old @nodes).at(leaf.place) == :leaf(id)
   :branch(number, outcome) = leaf.place else {
@@ -466,114 +450,8 @@ pub fn Tree.record(edit self, id: Id, take test: Test, take outcome: Outcome) {
   claim every each: Id { @path_of(each) == (old self).path_of(each) }
   claim @ids() == (old self).ids()
 
-  @finder = :scans(0)
+  @finder.discard_index()
   @nodes.leaves[id].answers.add(test, outcome)
-}
-
-// Drops every outcome of a test that no question asks, and returns how many there were.
-pub fn Tree.forget(edit self, test: Test) -> Int {
-  require not @asks(test)
-  claim result == (old self).ids().count(id => (old self).outcome(id, test) is not none)
-  claim every id: Id {
-    @has(id) == (old self).has(id) and @path_of(id) == (old self).path_of(id)
-  }
-
-  claim every id: Id {
-    every each: Test {
-      @outcome(id, each) == if each == test { none } else { (old self).outcome(id, each) }
-    }
-  }
-
-  var finder = @next_finder()
-  takers = match edit finder {
-    :scans(_) => @ids().filter(id => @outcome(id, test) is not none)
-    :index(index) => index.takers.swap_remove(test) else []
-  }
-
-  prove takers == @nodes.takers_among(@ids(), test)
-  @drop_outcomes(takers, test)
-  proof takers_survive_forgetting(old @nodes, @nodes, @ids(), test)
-  @finder = finder
-  takers.size
-}
-
-// Takes the finder out for one more call of `forget`.
-fn Tree.next_finder(edit self) -> Finder<Test> {
-  claim if result is :index(index) { @nodes.is_indexed_by(index) }
-  claim identical(self, Tree { ..old self, finder: :scans(0) })
-
-  match take replace(edit @finder, :scans(0)) {
-    :scans(count) => if count < @nodes.outcomes_per_leaf() {
-      :scans(count + 1)
-    } else {
-      :index(@index())
-    }
-    :index(index) => :index(index)
-  }
-}
-
-fn Tree.drop_outcomes(edit self, takers: [Id], test: Test) {
-  proved require @finder is :scans(_) and every id in takers { @has(id) }
-  proved require every number: Int { @nodes.test_of(number) != test }
-  claim @ids() == (old self).ids()
-  claim every number: Int { @nodes.test_of(number) == (old @nodes).test_of(number) }
-  claim every id: Id {
-    @has(id) == (old self).has(id) and @path_of(id) == (old self).path_of(id)
-  }
-
-  claim every id: Id {
-    every each: Test {
-      @outcome(id, each)
-        == if each == test and takers.has(id) { none } else { (old self).outcome(id, each) }
-    }
-  }
-
-  for done, id in takers {
-    invariant every each: Id {
-      every other: Test {
-        @outcome(each, other)
-          == if other == test and takers[..done].has(each) {
-            none
-          } else {
-            (old self).outcome(each, other)
-          }
-      }
-    }
-
-    invariant every number: Int { @nodes.test_of(number) != test }
-
-    spec before = @nodes
-    @nodes.leaves[id].answers.forget(test)
-    proof routes_survive_forgetting(before, @nodes, test)
-  }
-}
-
-fn Tree.index(self) -> Index<Test> {
-  claim @nodes.is_indexed_by(result)
-
-  var takers = Map<Test, List<Id>>()
-  ids = @ids()
-  for done, id in ids {
-    invariant every test: Test {
-      listed(takers, test) == @nodes.takers_among(ids[..done], test)
-    }
-
-    add_taker(edit takers, id, @answers(id).outcomes)
-  }
-
-  Index { takers, asked: Set.of(@nodes.questions.map((_, question) => question.test)) }
-}
-
-fn add_taker<Test: Key + Copy + Owned, Outcome: Key + Copy + Owned>(
-  edit takers: Map<Test, List<Id>>,
-  id: Id,
-  outcomes: Map<Test, Outcome>,
-) {
-  claim every test: Test {
-    listed(takers, test) == listed(old takers, test) + if outcomes.has(test) { [id] } else { [] }
-  }
-
-  for test, _ in outcomes { takers.get_or_insert(test, []).push(id) }
 }
 
 // Grows a second tree from the same entries and outcomes, by the given additions.
@@ -598,12 +476,6 @@ fn Nodes.outcome(self, id: Id, test: Test) -> read Outcome? {
   from self
 
   (try @leaves.get(id)).answers.outcomes.get(test)
-}
-
-fn Nodes.outcomes_per_leaf(self) -> Int {
-  var total = 0
-  for _, leaf in @leaves { total += leaf.answers.outcomes.size }
-  total / max(@leaves.size, 1)
 }
 
 fn Nodes.at(self, place: Place<Outcome>) -> Node? {
@@ -753,21 +625,6 @@ pub spec fn has_just<Test: Key + Copy + Owned, Outcome: Key + Copy + Owned>(
   tests: [Test],
 ) -> Bool {
   outcomes.size == tests.size and every test: Test { outcomes.has(test) == tests.has(test) }
-}
-
-spec fn Nodes.is_indexed_by(self, index: Index<Test>) -> Bool {
-  every test: Test {
-    listed(index.takers, test) == @takers_among(@leaves.keys().sorted(), test)
-      and index.asked.has(test) == any number: Int { @test_of(number) == test }
-  }
-}
-
-spec fn Nodes.takers_among(self, ids: [Id], test: Test) -> [Id] {
-  ids.filter(id => @outcome(id, test) is not none)
-}
-
-spec fn listed<Test: Key + Copy + Owned>(takers: Map<Test, List<Id>>, test: Test) -> [Id] {
-  if takers.get(test) is some(ids) { ids } else { [] }
 }
 
 spec fn Nodes.place_of(self, node: Node) -> Place<Outcome>? {
