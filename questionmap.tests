@@ -59,7 +59,9 @@ pub fn snapshot<K: Copy + Owned, V: Copy + Owned, Test: Key + Copy + Owned, Outc
     key: copy map.key(id),
     value: copy map.get(id),
     path: map.path(id),
-    outcomes: map.tree.answers(id).tests().map(test => (test, copy map.outcome(id, test))),
+    outcomes: map.tree.answers(id)
+      .in_order()
+      .map(answer => (copy answer.test, copy map.outcome(id, answer.test))),
   })
 
   Snapshot { next_id: map.next_id, tests: map.tests(), entries }

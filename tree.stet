@@ -136,7 +136,7 @@ pub fn Tree.tests(self) -> List<Test> {
       tests.has(test) == any each in ids[..done] { @outcome(each, test) is not none }
     }
 
-    tests.extend(@answers(id).tests())
+    for answer in @answers(id).in_order() { tests.add(answer.test) }
   }
 
   tests.keys()
@@ -464,7 +464,7 @@ pub fn Tree.regrown(self, plan: [Addition<Test>]) -> Tree<Test, Outcome> {
       if grown.has(id) { grown.is_same_entry(id, self) }
     }
 
-    grown.add(step.id, @answers(step.id).in_order(), step.separator)
+    grown.add(step.id, @answers(step.id).to_map(), step.separator)
   }
 
   if not @nodes.leaves.all((id, _) => grown.has(id)) { panic("the plan leaves out an entry") }

@@ -35,10 +35,9 @@ pub fn Planner.copy_of(
   ids = current.ids()
   var tests = Set<Test>(), outcomes = Set<Outcome>(), table = Table.new(ids.size, [])
   for row, id in ids {
-    answers = current.answers(id)
-    for at in answers.positions() {
-      number = test_number(edit tests, edit table, answers.outcomes.key_at(at), cost_of)
-      table.record(row, number, number_of(edit outcomes, answers.outcomes.value_at(at)))
+    for answer in current.answers(id).in_order() {
+      number = test_number(edit tests, edit table, answer.test, cost_of)
+      table.record(row, number, number_of(edit outcomes, answer.outcome))
     }
   }
 
