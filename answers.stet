@@ -41,12 +41,17 @@ pub fn Answers.in_order(self) -> List<Answer<Test, Outcome>> {
     @outcomes.has(test) == any answer in result { answer.test == test }
   }
 
+  if @gaps.is_empty() { return List.filled_by(@outcomes.size, at => @answer_at(at)) }
   positions = @positions()
   prove every test: Test {
     if @outcomes.position(test) is some(at) { positions.has(at) }
   }
 
-  positions.map(at => Answer { test: @outcomes.key_at(at), outcome: @outcomes.value_at(at) })
+  positions.map(at => @answer_at(at))
+}
+
+fn Answers.answer_at(self, at: Int) -> Answer<Test, Outcome> {
+  Answer { test: @outcomes.key_at(at), outcome: @outcomes.value_at(at) }
 }
 
 // Copies the outcomes in a form that `new` can take, so that a new Answers keeps their order.
@@ -81,12 +86,9 @@ pub fn Answers.to_map(self) -> Map<Test, Outcome> {
 fn Answers.positions(self) -> List<Int> {
   claim every at: Int { result.has(at) == (0 <= at < @outcomes.size) }
 
+  turns = @turns()
   var positions = List.filled_by(@outcomes.size, at => at)
-  if not @gaps.is_empty() {
-    turns = @turns()
-    positions.sort_by_int(at => turns[at])
-  }
-
+  positions.sort_by_int(at => turns[at])
   positions
 }
 
