@@ -18,11 +18,11 @@ None.
 ## Other rules
 - A lookup, a match or a refused insertion records nothing, so trying again runs its tests again.
 - `find_or_insert` takes the item and the value, and drops them unless it adds them. Key a live connection by its address if it has to outlast a match.
-- A survey that fails keeps the outcomes that it got, and the next one runs only the rest.
 - A removal only drops a question that has a single outcome left. One that others could stand in for waits for reorganizing.
 - `tests` lists the oldest entry's tests first, in the order it took them.
 - Reorganizing has no limit on its work.
 - Exploring runs an offered test that costs nothing on every entry that lacks it, unless the total is already zero.
 - With up to twelve entries, and a budget that covers every missing outcome that it may run, exploring runs them all.
+- In a deep tree, exploring weighs its tests at only some levels. If I offer more than 256, and the budget is too small to try them all, it weighs only a shortlist in each part of the tree. That has the cheapest tests that are new to the map, and those that the entries there have begun to take.
 - Exploring's own work grows with the map and the runs that it makes, and offering thousands of tests doesn't multiply it. With 10,000 entries and 32 offered tests it takes under half a minute, whatever the budget, unless the map is slow to reorganize.
 - Of the tests that could stand in for a forgotten one, the map picks the one that tells it most, whatever it costs.

@@ -1,12 +1,14 @@
 # questionmap
 
-A map for keys that can't be hashed or ordered, and differ only in how they answer tests: black-box devices, grading functions, unknown machine states.
+This package is a map for keys that can't be hashed or ordered, and that differ only in how they answer tests. Such keys include black-box devices, grading functions and unknown machine states. It tells you whether a new item is one that you already have, without comparing it with each of them.
 
 The map walks a new item down a tree of earlier tests, to the one stored entry that it might equal. You confirm the match, or supply a test that separates the two, which becomes a new branch. The map records the outcomes, so it can drop needless tests and reorganize around cheaper ones.
 
-## Start
+## Finding and inserting
 
-Add the package to a Stet program with `stet add DIR lab/questionmap`, where DIR is this folder.
+Add the package to a Stet program with `stet add DIR lab/questionmap`, where DIR is this folder. Each example on this page is a whole program, which you can save as src/main.stet and start with `stet run`.
+
+You give the map two functions. `run` tries a test on a key, and returns the outcome. `judge` compares a new item with one stored key, and either says that they're the same or names a test that separates them.
 
 ```stet
 import lab/questionmap { QuestionMap, Verdict }
@@ -30,6 +32,7 @@ fn judge(item: Grader, stored: Grader) -> Verdict<Int> {
 }
 
 fn main() {
+  // The four types are those of the keys, the values, the tests and the outcomes.
   var names = QuestionMap<Grader, Text, Int, Char>.new()
   first = names.find_or_insert(strict, "strict", run, judge).id()
   second = names.find_or_insert(lenient, "lenient", run, judge).id()
@@ -42,37 +45,157 @@ fn main() {
 }
 ```
 
-It prints `They differ at 50.` and `That's lenient again.` demo/main.stet goes on to reorganize and remove. Build it with `stet build demo/main.stet -o tmp/demo`.
+It prints:
 
-## Calls
+```text
+They differ at 50.
+That's lenient again.
+```
 
-A `QuestionMap<K, V, Test, Outcome>` can own any keys and values. Tests and outcomes are data that can be hashed and copied, so **if yours are large, read [Large tests](#large-tests).** `run(key, test)` and `judge(item, stored_key)` may wait, use ports and fail, and their failures reach you. **The same key and test must always give the same outcome.** So `run` has to fail if its wait times out or is canceled, since whatever it returns counts as the key's outcome. If `run` and `judge` both change one thing, such as a test rig, put it behind a port, since two closures in a call can't edit the same variable.
+demo/main.stet is a longer example, which goes on to reorganize and remove. You can build it with `stet build demo/main.stet -o tmp/demo`.
 
-**Use an id only with the map that gave it out.** Another map takes it for one of its own, and would read or remove an unrelated entry.
+The map can own any keys and values, while tests and outcomes have to be data that can be hashed and copied. `run` and `judge` may wait, use ports and fail, and their failures reach you. If they both change one thing, such as a test rig, put it behind a port, since two closures in a call can't edit the same variable.
+
+## What to watch for
+
+- **The same key and test must always give the same outcome.** So `run` has to fail if its wait times out or is canceled, since whatever it returns counts as the key's outcome.
+- **Use an id only with the map that gave it out.** Another map takes it for one of its own, and would read or remove an unrelated entry.
+- **A device that always fails stops `survey`, and can block `explore`, until you remove it.** Each survey of a test that it hasn't taken fails there, and never reaches the newer entries. Each new try at exploring can spend more without changing the tree, and a call that fails doesn't report what it spent.
+- **The tree is only as balanced as your tests are.** A lookup runs one test for each level, and each entry keeps an outcome for every level above it. So tests that each pick out one entry take quadratic memory.
+- **Large tests can take gigabytes.** Read [Large tests](#large-tests) if yours are documents or the like.
+
+## The calls
+
+An entry's *path* is the list of tests that lead to it. You give each test a cost, which is an Int of zero or more in any unit, and the *total cost* is what it takes to identify every entry once.
 
 | Call | What it does |
 |-|-|
-| `find_or_insert(item, value, run, judge)` | Returns `:matched(id)`, leaving that entry's value alone, or `:added(id)`. Fails with `NotSeparating` if the judge's test gives both the same outcome. |
-| `candidate(item, run)` | Returns the one entry that the item might equal, or none. |
-| `find(item, run, is_same)` | Returns the candidate, if `is_same(item, stored_key)` confirms it. |
-| `separator(a, b)` | Names a recorded test that two entries answered differently. |
-| `remove(id)` | Returns the key and value, and drops a test that has nothing left to separate. |
-| `record(id, test, run)`, `survey(test, run)` | Records a further test for one entry, or for all, unless it's recorded already. |
-| `forget(test)` | Drops every entry's outcome for a test, and returns how many it dropped. Fails with `StillNeeded` if the map can't identify its entries without it. |
-| `total_cost(cost_of)` | Adds up the cost of identifying each entry once. A cost is an Int, zero or more. |
-| `reorganize(cost_of)` | Looks for a tree with a lower total cost, and returns whether it adopted one. |
-| `explore(cost_of, run, offered, budget)` | Runs the missing outcomes that look worthwhile, within a budget, and reorganizes. Returns its `runs`, what it `spent`, and the total `cost_before` and `cost_after`. |
-| `path(id)`, `outcome(id, test)` | The tests that identify an entry, and what it answered. |
-| `tests()` | Lists each test that's recorded for some entry, once. |
-| `get(id)`, `key(id)`, `has(id)`, `ids()`, `size()` | Read the entries. `get` can also edit a value in place. |
+| `find_or_insert(item, value, run, judge)` | It returns `:added(id)`, or `:matched(id)` and leaves that entry's value alone. It fails with `NotSeparating` if the judge's test gives both the same outcome. |
+| `candidate(item, run)` | It returns the one entry that the item might equal, or none. |
+| `find(item, run, is_same)` | It returns the candidate, if `is_same(item, stored_key)` confirms it. |
+| `separator(a, b)` | It names a recorded test that two entries answered differently. |
+| `remove(id)` | It returns the key and value, and drops a question that has nothing left to separate. |
+| `record(id, test, run)` | It runs and records a further test for one entry, unless that's recorded already. |
+| `survey(test, run)` | It does the same for every entry, oldest first. If a run fails, it keeps the outcomes so far, and the next survey runs only the rest. |
+| `total_cost(cost_of)` | It returns the total cost. |
+| `reorganize(cost_of)` | It looks for a tree with a lower total cost, and returns whether it adopted one. |
+| `explore(cost_of, run, offered, budget)` | It runs the missing outcomes that look worthwhile, within a budget, and reorganizes. It returns its `runs`, what it `spent`, and the total `cost_before` and `cost_after`. |
+| `forget(test)` | It drops every entry's outcome for a test, and returns how many it dropped. It fails with `StillNeeded` if the map can't identify its entries without that test. |
+| `path(id)`, `outcome(id, test)` | These return an entry's path, and what it answered to a test. |
+| `tests()` | It lists each test that's recorded for some entry, once. |
+| `get(id)`, `key(id)`, `has(id)`, `ids()`, `size()` | These read the entries. `get` can also edit a value in place. |
 
-`reorganize` runs no tests. It can only ask a test where every entry below has taken it, so `survey` the tests that you'd like it to consider, or let `explore` choose. At any size, it leaves no question that costs something if the later tests on its entries' paths could tell them apart. It finds the cheapest tree for up to twelve entries. Beyond that it's a heuristic, **with no bound on how far over the cheapest it can be.** It found the cheapest for seven in ten random maps of up to 50 entries. For 20,000 of up to 24 entries, with removals and partly recorded tests, it found the cheapest 96% of the time, was more than 10% over 22 times, and was 20% over at worst. It can do far worse where only some entries have taken a test: in one map of 100, a single entry that missed a cheap test leaves the total at 25 times the cheapest, until that test is surveyed or explored.
+## Reorganizing
 
-A lookup runs one test for each level of the tree, and the tree is only as balanced as your tests are. Each entry keeps an outcome for every level above it, so tests that each pick out one entry take quadratic memory. With 100,000 entries, inserting one took about 2 µs apart from its tests, and reorganizing around 32 surveyed tests took 20 s (bench/main.stet). **`reorganize` is slow on a deep tree with many recorded tests,** since each of its passes tries every test on every entry at every level. Where each test picks out one entry and all are surveyed, it took 25 s for 500 entries, and 7 minutes for 1,000.
+`reorganize` runs no tests, and can only ask a test where every entry below has taken it. So `survey` the tests that you'd like it to consider, or let `explore` choose them. It finds the cheapest tree for up to twelve entries. At any size, it drops each question that the later tests on its entries' paths make needless, though one that costs nothing may stay.
+
+- **Beyond twelve entries, there's no bound on how far over the cheapest it can be.** It's usually close, but it can do far worse where only some entries have taken a test. In one map of 100, a single entry that missed a cheap test leaves the total at 25 times the cheapest, until that test is surveyed or explored.
+- **It's slow on a deep tree with many recorded tests.** It can take minutes for 1,000 entries.
+
+## Exploring
+
+A freshly grown map seldom gains from `reorganize`, since its entries have taken only the tests on their own paths. Surveying every test can cost far more than it saves. `explore` chooses the runs for you, within a budget in the same unit as the costs.
+
+```stet
+import lab/questionmap { QuestionMap, Verdict }
+
+// A key is a grader's pass mark, and a test is a score.
+fn run(mark: Int, score: Int) -> Bool { score >= mark }
+
+fn judge(item: Int, stored: Int) -> Verdict<Int> {
+  if item == stored { :same } else { :separated_by(min(item, stored)) }
+}
+
+fn main() {
+  var graders = QuestionMap<Int, (), Int, Bool>.new()
+  for mark in 0..=100 { _ = graders.find_or_insert(mark, (), run, judge) }
+
+  // Each test costs 1. This offers the ones that the map knows, and spends at most 1,500.
+  done = graders.explore(_ => 1, run, graders.tests(), 1500)
+  Console.print("{done.runs} runs took the total from {done.cost_before} to {done.cost_after}.")
+}
+```
+
+It prints:
+
+```text
+758 runs took the total from 5150 to 712.
+```
+
+Surveying those tests would take 4,950 runs, and give a total of 680.
+
+- It runs only tests that you offer, which may be new to the map. The new tree may use any recorded test.
+- It never runs a test that's recorded for that entry, so a second call builds on the first. Nor does it run one that costs as much as the dearest path did.
+- It needn't spend the whole budget, and a test that costs nothing fits any budget. Every outcome is kept, even if no cheaper tree turns up.
+- It reorganizes even if it runs nothing. The tree changes only if the total falls, and never ends dearer than `reorganize` alone would have left it.
+- If a run fails, the failure reaches you. The outcomes before it are kept, and every path is as it was.
+- The same calls always make the same runs.
+
+With up to twelve entries, and a budget that covers every missing outcome that it may run, it finds the cheapest tree over the recorded and offered tests. Otherwise, keep these limits in mind:
+
+- **Its runs aren't always the best ones,** since it judges each test by a sample of the entries. A budget can be spent with nothing gained, and in a deep tree `reorganize` may still gain a little afterward.
+- **A generous budget gets spent, and every outcome takes time and memory.** If the budget allows, it may run every new test on every entry.
+- **It's never quicker than `reorganize`, and its own runs can make both slow.** If it has run many tests that didn't pay, `forget` them before you reorganize or explore again.
+
+## Forgetting
+
+An outcome stays until you remove its entry or forget its test. `forget` runs no tests. Afterward the test isn't listed, the others are listed in the same order, and `reorganize` can't bring it back. That's no ban, so if you record, survey, offer or supply the test later, it's run afresh. Forgetting a test that no entry has taken returns 0.
+
+If the tree asks the test, other recorded tests stand in for it, and only the paths that had it change. If no tree can do without it, the call fails with `StillNeeded` and changes nothing. That's usual in a freshly grown map, but two tries are enough. The failure names each group of entries that needs the test. For each group, `record` one other test that tells all its entries apart, or remove all but one of them, and forgetting then succeeds.
+
+```stet
+import lab/questionmap { QuestionMap, StillNeeded, Verdict }
+
+// A key is a number. A test reads one of its bits, or the whole of it.
+type Probe = bit(u8) | serial_number
+
+fn run(key: u8, probe: Probe) -> u8 {
+  match probe {
+    :bit(mask) => key & mask
+    :serial_number => key
+  }
+}
+
+fn judge(item: u8, stored: u8) -> Verdict<Probe> {
+  masks: List<u8> = [1, 2, 4, 8, 16, 32, 64, 128]
+  mask = masks.first_where(each => (item & each) != (stored & each)) else return :same
+  :separated_by(:bit(mask))
+}
+
+fn main() {
+  var map = QuestionMap<u8, (), Probe, u8>.new()
+  for key in 0..6 { _ = map.find_or_insert(u8(key), (), run, judge) }
+
+  dropped = map.forget(:bit(4)) catch StillNeeded { groups } {
+    Console.print("{groups.size} groups still need that test.")
+    for group in groups {
+      for id in group { map.record(id, :serial_number, run) }
+    }
+
+    map.forget(:bit(4))
+  }
+
+  Console.print("{dropped} outcomes were dropped.")
+}
+```
+
+It prints:
+
+```text
+2 groups still need that test.
+4 outcomes were dropped.
+```
+
+A group is two entries or more that no other test splits, of those that they've all taken, and that isn't part of a larger such set. So it isn't enough for each pair to differ in some other test. The groups name all the entries that need the test and no others, and no entry is in two. Each lists its entries oldest first, and the groups come in the order of their oldest entries.
+
+- **Forgetting may raise the total cost,** since it picks stand-ins without knowing your costs. It's worth calling `reorganize` or `explore` next.
+- **Changing the map between calls is slow,** since the first calls after any other change look at every entry. So make your removals and records first, and then forget.
+- **Forgetting many tests that the tree asks is slow,** since each such call, refused or not, lays the whole tree out again. So `reorganize` first, and forget the tests that are then on no path. That takes time in step with the outcomes that are dropped.
+- **Many stand-ins that each pick out one entry are slow,** and a refusal can take as long.
 
 ## Large tests
 
-**Every recorded outcome holds its own copy of its test,** and `reorganize`, `explore` and `forget` can copy them all again. So 14 plain texts of 50 KB take 6.6 GB in a map of 5,000 entries. Wrap a large test in a `Frozen`, whose copies share one value:
+**Every recorded outcome holds its own copy of its test,** and `reorganize`, `explore` and `forget` can copy them all again. So 14 plain texts of 50 KB take 6.6 GB in a map of 5,000 entries. Wrap a large test in a `Frozen`, whose copies share one value, and the same map takes about 12 MB.
 
 ```stet
 import lab/questionmap { QuestionMap }
@@ -105,81 +228,19 @@ fn main() {
 }
 ```
 
-It prints `Reorganized: false. The total is 61808, and 5000 keys are found.`, and peaks at about 12 MB.
+It prints:
+
+```text
+Reorganized: false. The total is 61808, and 5000 keys are found.
+```
 
 - **Don't call `Frozen.of` in the judge.** Each call makes another copy of the document, which the map then keeps.
-- A frozen test is still hashed in full each time that it's looked up, so this example takes 2.5 s. If that matters, keep the documents in a list of your own, and use their positions as the tests.
+- A frozen test is still hashed in full each time that it's looked up. If that's too slow, keep the documents in a list of your own, and use their positions as the tests.
 - Large outcomes are copied too. Have `run` return a `Frozen`, or something short that tells the same, such as a digest.
-
-## Exploring
-
-A freshly grown map seldom gains from `reorganize`, since its entries have taken only the tests on their own paths, and surveying every test can cost far more than it saves. `explore` chooses the runs for you, within a budget in the costs' unit. With `run` and `judge` from above:
-
-```stet
-fn passes_from(score: Int, mark: Int) -> Char { if score >= mark { 'P' } else { 'F' } }
-
-fn main() {
-  var marks = QuestionMap<Grader, Int, Int, Char>.new()
-  for mark in 0..=100 { _ = marks.find_or_insert(passes_from(_, mark), mark, run, judge) }
-
-  // Each test costs 1. This offers the ones that the map knows, and spends at most 1,500.
-  done = marks.explore(_ => 1, run, marks.tests(), 1500)
-  Console.print("{done.runs} runs took the total from {done.cost_before} to {done.cost_after}.")
-}
-```
-
-It prints `758 runs took the total from 5150 to 712.` Surveying those tests would take 4,950 runs, and give 680.
-
-- It runs only tests that you offer, which may be new to the map. The new tree may use any recorded test.
-- It never runs a test that's recorded for that entry, so a second call builds on the first. Nor does it run one that costs as much as the dearest path did.
-- It needn't spend the whole budget, and a test that costs nothing fits any. Every outcome is kept, even if no cheaper tree turns up.
-- The tree changes only if the total falls, and never ends dearer than `reorganize` alone would have left it.
-- If a run fails, the failure reaches you. The outcomes before it are kept, and every path is as it was.
-- In a deep tree it weighs its tests at only some levels, so `reorganize` may still gain a little afterward.
-- If you offer more than 256 tests, and the budget is too small to try them all, it weighs only a shortlist in each part of the tree. That has the cheapest tests that are new to the map, and those that the entries there have begun to take.
-- The same calls always make the same runs.
-
-With up to twelve entries, and a budget that covers every missing outcome that it may run, it finds the cheapest tree over the recorded and offered tests. Otherwise it judges each test by a sample of the entries, so **its runs aren't always the best ones,** and a budget can be spent with nothing gained. This is the total cost on drawn maps of 1,000 entries, with 32 offered tests that cost from 1 to 20 (bench/explore.stet):
-
-| The map, as it was grown | Before | With a tenth of a survey's cost | With a third | After a survey | What the survey costs |
-|-|-:|-:|-:|-:|-:|
-| Balanced: each test is a coin toss | 106,982 | 48,853 | 42,654 | 40,999 | 248,018 |
-| Lopsided: most tests pick out few entries | 118,547 | 82,201 | 73,610 | 70,096 | 236,951 |
-| Wide: one test, which costs 300, names every entry | 300,000 | 183,054 | 43,198 | 40,988 | 355,000 |
-| Chain: "is it the stored key?" for each entry | 5,226,843 | 52,819 | 41,270 | 38,411 | 355,000 |
-
-With 10,000 entries, its own work took under 2 s for the first three shapes. For the chain, which has 50 million recorded outcomes, it took 10 to 20 s, and the program 5.5 GB. That holds too if the offered tests leave the chain deep (bench/deep.stet). The call above took 4 s on a shallow map of 100,000 graders, with all its listed tests on offer (bench/listed.stet). These uses are still slow:
-
-- **It's never quicker than `reorganize`,** which it has to match, and its own runs can make that slow. After it had run 32 tests that didn't pay on a chain of 10,000, reorganizing took 90 s, and so would exploring again. `forget` such tests first.
-- **A generous budget gets spent, and each run takes some 5 µs and is kept.** With their listed tests and a budget of a billion, 100,000 graders took 5 million runs and 37 s, and a chain of 10,000 took 2 million and 33 s. If the budget allows, it may run every new test on every entry.
-
-## Forgetting
-
-Outcomes go in two ways: you remove their entry, or you forget their test. `forget` runs no tests. Afterward the test isn't listed, the others are listed in the same order, and `reorganize` can't bring it back. It's no ban: if you record, survey, offer or supply it later, it's run afresh. Forgetting a test that no entry has taken returns 0.
-
-- **If the tree asks the test, other recorded tests stand in for it.** Only the paths that had it change. `forget` doesn't know your costs, so the total may rise, and it's worth calling `reorganize` or `explore` next.
-- **If no tree can do without it, the call fails with `StillNeeded`, and changes nothing.** That's usual in a freshly grown map, whose entries have taken only the tests on their own paths. The failure's `groups` name all the entries that need the test, and no others. A group is two entries or more that no other test splits, of those that they've all taken, and that isn't part of a larger such set. No entry is in two. Each lists its entries oldest first, and the groups come in the order of their oldest entries.
-- **Two tries are enough.** For each group, `record` one other test that tells all its entries apart, such as a serial number, or remove all but one of them. Forgetting then succeeds.
-
-With `marks` from above, before it's explored:
-
-```stet
-_ = marks.forget(99) catch questionmap.StillNeeded { groups } {
-  for group in groups { Console.print("{group.size} entries need that test.") }
-}
-```
-
-It prints `2 entries need that test.`
-
-Forgetting the tests that the tree doesn't ask, one after another, takes time in step with the outcomes that are dropped (bench/unasked.stet). After tuning, it took 1 s for the 99,999 tests of 100,000 graders, 3 s for the 8 million outcomes of a chain of 4,000, and 16 s for the 50 million of a chain of 10,000. An entry's room for outcomes shrinks each time that a third of them have gone. The two tries at a test that 16,384 entries needed took 0.1 s (bench/two_tries.stet). These uses are still slow:
-
-- **Changing the map between calls.** The first calls after any other change look at every entry, which took 20 to 50 ms each for 100,000. So make your removals and records first, and then forget.
-- **Forgetting many tests that the tree asks.** Each such call, refused or not, lays the whole tree out again. That took about 1 s for 100,000 entries, and 7 s for a chain of 10,000 (bench/forget.stet). So `reorganize` first, and forget the tests that are then on no `path`.
-- **Many stand-ins that each pick out one entry,** as with `reorganize`. Replacing one test that named every entry took 6 s for 1,000 entries, and 50 s for 2,000. A refusal can take as long.
 
 ## What's proved
 
-The lines marked † are proved only if `run` and `judge` have no effects, and every call is given the same `run`. They may still fail. The other proofs also cover a `run` and `judge` that wait on a port, which may time out, be canceled or change its answers.
+The lines marked † are proved only if `run` and `judge` have no effects, and every call is given the same `run`. Those two may still fail. The other proofs also cover a `run` and `judge` that wait on a port, which may time out, be canceled or change its answers.
 
 **The tree**
 - Any two stored entries have a recorded test with different outcomes, and `separator` always names one.
@@ -214,19 +275,32 @@ The lines marked † are proved only if `run` and `judge` have no effects, and e
 - A test that's on no entry's path is never refused, and forgetting it changes no path.
 
 **Where the proofs stop**
-- They cover integer tests and outcomes (proved.stet), and in part the types in the demo and the benchmarks. Other types and closures aren't covered until you put a claim on a function of yours that calls the map.
+- The proofs cover integer tests and outcomes (proved.stet), and in part the types in the demo and the benchmarks. Other types and closures aren't covered until you put a claim on a function of yours that calls the map.
 - `candidate`, `find`, `record`, `survey`, `remove`, `path` and `separator` are proved not to panic, if your closures don't. So is `find_or_insert`, until its counters overflow after 2^63 insertions. For `tests`, `forget`, `total_cost`, `reorganize` and `explore`, the proofs are about the calls that don't panic.
 - Nothing is proved of the search for a cheaper tree, of which runs are worthwhile, or of which tests stand in for a forgotten one and what they cost. A `reorganize` that never found one, or an `explore` that ran nothing, would pass every proof. So would a `forget` that refused every test that the tree asks.
 
 **Checked on every call**
-- That a proposed tree identifies every entry. `reorganize`, `explore` or `forget` would panic, and keep the old tree, if one didn't. `forget` also checks that the tree no longer asks its test, before it drops an outcome.
-- That each of `explore`'s runs fits the budget, is of an offered test that costs less than the dearest path did, and isn't recorded for that entry. It would panic before starting one that broke those rules. It's proved that no such run is ever started, with one gap: the proof counts only the outcomes that were recorded when the call began.
+- A proposed tree has to identify every entry. `reorganize`, `explore` or `forget` would panic, and keep the old tree, if one didn't. `forget` also checks that the tree no longer asks its test, before it drops an outcome.
+- Each of `explore`'s runs has to fit the budget, be of an offered test that costs less than the dearest path did, and not be recorded for that entry. It would panic before starting one that broke those rules. It's proved that no such run is ever started, with one gap: the proof counts only the outcomes that were recorded when the call began.
 
-**Only tested,** mostly against a plain list and an exhaustive search (tests/):
-- How cheap a tree `reorganize` finds, and that it drops the questions that later ones make needless.
-- How cheap a tree `explore` finds, that it leaves no such question either, that it does no worse than `reorganize`, and that it makes the same runs each time.
-- That `forget` refuses only when no tree can do without the test, that it names every group that needs it and no other entry, and that the second try succeeds. Also that it keeps the order of `tests`, and that stand-ins change only the paths that had the test.
-- How long `explore` and `forget` take, and the memory that the example of large tests needs. Scripts in test/ and slow/ measure those.
-- That `tests`, `forget`, `total_cost`, `reorganize` and `explore` don't panic.
-- That a lookup runs its tests in the order that `path` lists them, and that an insertion or a survey never runs a recorded test again on its entry.
-- The lines marked †, when `run` and `judge` wait on a port. Those tests also cut each wait short, lose and delay calls, and look items up from several tasks at once.
+## What's only tested
+
+These are tested in tests/, mostly against a plain list and an exhaustive search, and aren't proved.
+
+- `reorganize` finds the cheapest tree for up to twelve entries, and usually a nearly cheapest one for more. It drops the questions that later ones make needless.
+- `explore` finds trees as cheap as this page says, and leaves no such question either. It does no worse than `reorganize`, and makes the same runs each time.
+- `forget` refuses only when no tree can do without the test. It names every group that needs it and no other entry, and the second try succeeds. It keeps the order of `tests`, and its stand-ins change only the paths that had the test.
+- `tests`, `forget`, `total_cost`, `reorganize` and `explore` don't panic.
+- A lookup runs its tests in the order that `path` lists them, and an insertion or a survey never runs a recorded test again on its entry.
+- The lines marked † also hold when `run` and `judge` wait on a port. Those tests cut each wait short, lose and delay calls, and look items up from several tasks at once.
+
+Scripts in test/ and slow/ run the examples on this page, time `explore` and `forget`, and measure the memory that the example of large tests needs.
+
+## Where things are
+
+- PERFORMANCE.md has the timings, and shows how much exploring buys. NOTES.md has the rules that must always hold, and some finer ones.
+- questionmap.stet has the public calls. tree.stet, forgetting.stet and answers.stet hold the tree and its outcomes, and proved.stet and proofs/ support their claims.
+- planning/ proposes other trees, and exploring/ chooses which tests to run. Neither is proved, so the map checks what they propose.
+- fixtures/ has the maps that the tests share with the benchmarks in bench/.
+
+To check a change, run `stet prove --thorough` and `stet test --thorough --scripts`, and then the scripts in slow/.

@@ -88,6 +88,25 @@ test "a failure keeps the outcomes before it and every path, and the next call d
   expect map.explore(cost, ask, both_bits, 6) == report(6, 6, 90, 8)
 }
 
+fn ask_unless_dead(key: Int, question: Question) -> Int {
+  if key == 1 { fail Unplugged {} }
+  ask(key, question)
+}
+
+test "a device that always fails stops surveying and exploring, until it's removed" {
+  var map = chain(4)
+  ids = map.ids()
+  for _ in 0..2 {
+    expect map.survey(:is_negative, ask_unless_dead) fails Unplugged {}
+    expect map.explore(cost, ask_unless_dead, both_bits, 8) fails Unplugged {}
+  }
+
+  expect map.outcome(ids[2], :is_negative) is none and paths(map) == paths(chain(4))
+  _ = map.remove(ids[1])
+  expect map.survey(:is_negative, ask_unless_dead) succeeds
+  expect map.explore(cost, ask_unless_dead, both_bits, 8).cost_after == 5
+}
+
 test "the largest costs and budget don't overflow" {
   var map = chain(4)
   largest = Int.max_value()

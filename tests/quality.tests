@@ -88,7 +88,7 @@ test "most larger maps that have been in use get the cheapest tree" {
   expect cheapest_count >= 190
 }
 
-// README.md quotes these two maps. The first was the worst of seeds 0 to 19,999.
+// PERFORMANCE.md quotes these two maps. The first was the worst of seeds 0 to 19,999.
 test "the worst of the random maps gets a tree that's about 20% over" {
   var rng = random.new(14_990)
   (total, lowest) = totals(worn_map(edit rng, 15), edit rng)
