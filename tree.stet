@@ -136,10 +136,22 @@ pub fn Tree.tests(self) -> List<Test> {
       tests.has(test) == any each in ids[..done] { @outcome(each, test) is not none }
     }
 
-    for answer in @answers(id).in_order() { tests.add(answer.test) }
+    add_tests(edit tests, @answers(id))
   }
 
   tests.keys()
+}
+
+// Adds the tests that an entry has taken, in the order it took them.
+fn add_tests<Test: Key + Copy + Owned, Outcome: Key + Copy + Owned>(
+  edit tests: Set<Test>,
+  answers: Answers<Test, Outcome>,
+) {
+  claim every test: Test {
+    tests.has(test) == ((old tests).has(test) or answers.outcomes.has(test))
+  }
+
+  for answer in answers.in_order() { tests.add(answer.test) }
 }
 
 // Follows the answers down from the root, and asks for nothing else.
